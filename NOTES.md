@@ -1,0 +1,22 @@
+# Notes
+
+## Open questions
+- **Do the rules bind the old desk too?** They're taken to bind the new board only. The old desk
+  has the faults that passengers complain of, such as keeping whichever report arrived last, since
+  those are what the shadow run is there to measure.
+- **What's an early turnaround?** It could be a bus that turns back before the end of its route, or
+  one that reaches the end ahead of time. Both are handled.
+- **What if a newer report puts a bus behind where an older one did?** Then rules 1 and 3 pull
+  apart. The newer report is taken as a correction, so the bus comes back onto those boards.
+  Otherwise one wrong position could hide a bus for hours.
+- **What does "has passed" mean between reports?** A board only knows what it's been told, so rule 1
+  goes by the bus's newest report, however old that is.
+
+## Rules that must always hold
+1. I'm never shown a bus that has already passed my stop, or that will skip it.
+2. A bus is never due at a later stop before it's due at an earlier one.
+3. A report that arrives late never undoes a newer one.
+4. A bus that has gone silent is never called live. I'm shown its scheduled time.
+5. A bus that's still coming isn't left off my board, unless sooner ones fill it, or it's silent
+   and its scheduled time has gone by.
+6. Every moment at which the two boards read differently is counted once, and no other moment is.
