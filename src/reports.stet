@@ -1,0 +1,37 @@
+// What a bus says about itself. Each report is complete, and replaces all that earlier ones said.
+import ./timetable { Duty, Time, hour }
+
+// Seconds behind the timetable. It's negative for a bus that's running early.
+pub type Delay = Int where -48 * hour <= it <= 48 * hour
+
+// An early turnaround. The bus ends one trip at the call `last`, and joins its next trip at the
+// same stop, at the call `resume`. It makes none of the calls in between.
+pub data Turn { last: Size, resume: Size }
+
+pub data Report {
+  bus: Size,
+  sent: Time,
+  next: Size,  // The first call that it hasn't left. After its last one, this is the duty's size.
+  delay: Delay = 0,  // How late it expects to be at that call.
+  skips: List<Size> = [],  // Calls that it won't stop for, as on a diversion.
+  turn: Turn? = none,
+}
+
+pub fn Turn.cuts_out(self, call: Size) -> Bool { @last < call < @resume }
+
+// Whether the report describes something that a bus on this duty could do.
+pub fn Report.fits(self, duty: Duty) -> Bool {
+  calls = duty.calls
+  if @next > calls.size or @skips.any(call => call >= calls.size) { return false }
+  turn = @turn else return true
+
+  turn.last < turn.resume < calls.size
+    and calls[turn.resume].trip - calls[turn.last].trip == 1
+    and calls[turn.resume].stop == calls[turn.last].stop
+    and not turn.cuts_out(@next)
+}
+
+// Of two reports sent in the same second, the one from further along is the newer.
+pub fn Report.is_newer_than(self, other: Report) -> Bool {
+  @sent > other.sent or (@sent == other.sent and @next > other.next)
+}
