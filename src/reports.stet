@@ -17,7 +17,11 @@ pub data Report {
   turn: Turn? = none,
 }
 
-pub fn Turn.cuts_out(self, call: Size) -> Bool { @last < call < @resume }
+pub fn Report.cuts_out(self, call: Size) -> Bool {
+  @turn is some(turn) and turn.last < call < turn.resume
+}
+
+pub fn Report.resumes_at(self, call: Size) -> Bool { @turn is some(turn) and call == turn.resume }
 
 // Whether the report describes something that a bus on this duty could do.
 pub fn Report.fits(self, duty: Duty) -> Bool {
@@ -28,7 +32,7 @@ pub fn Report.fits(self, duty: Duty) -> Bool {
   turn.last < turn.resume < calls.size
     and calls[turn.resume].trip - calls[turn.last].trip == 1
     and calls[turn.resume].stop == calls[turn.last].stop
-    and not turn.cuts_out(@next)
+    and not @cuts_out(@next)
 }
 
 // Of two reports sent in the same second, the one from further along is the newer.
