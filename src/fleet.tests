@@ -1,5 +1,6 @@
 import ./helpers { village }
 import ./reports { Turn }
+import ./timetable { minute }
 
 fn Fleet.newest(self) -> List<Report?> { @buses.map(bus => bus.newest) }
 
@@ -58,4 +59,71 @@ test "the order in which reports arrive doesn't matter" (said: List<(Bool, Few, 
   for report in sent {
     expect forward.buses[report.bus].newest is some(held) and held.sent >= report.sent
   }
+}
+
+const church = 1
+const school = 2
+const farm = 3
+
+fn fleet_after(report: Report) -> Fleet {
+  var fleet = Fleet.new(village())
+  if fleet.receive(report, report.sent) != :kept { panic("a test's report should be kept") }
+  fleet
+}
+
+// Each line has the bus, its destination, its time in minutes and whether it's live.
+fn Fleet.lines(self, stop: Size, now: Time) -> List<Text> {
+  town = village()
+  @boards(now)[stop].map(line => {
+    label = if line.is_live { " live" } else { "" }
+    "{town.duties[line.bus].bus} {town.stops[line.destination]} {line.time / minute}{label}"
+  })
+}
+
+test "before any report, a board has the next three scheduled departures, and no arrivals" {
+  fleet = Fleet.new(village())
+  expect fleet.lines(church, 15 * minute) == ["A Farm 15", "B Farm 23", "A Quay 41"]
+  expect fleet.lines(church, 15 * minute + 1) == ["B Farm 23", "A Quay 41", "B Quay 49"]
+  expect fleet.lines(farm, 0) == ["A Quay 31", "B Quay 39"]
+}
+
+test "a late bus is listed behind one that will come first, and is late on its way back" {
+  fleet = fleet_after(Report { bus: 0, sent: 20 * minute, next: 1, delay: 10 * minute })
+  expect fleet.lines(church, 20 * minute) == ["B Farm 23", "A Farm 25 live", "A Quay 47 live"]
+}
+
+test "a bus that passed early isn't shown, even after it goes silent" {
+  fleet = fleet_after(Report { bus: 0, sent: 12 * minute, next: 2, delay: -3 * minute })
+  expect fleet.lines(church, 13 * minute) == ["B Farm 23", "A Quay 41 live", "B Quay 49"]
+  expect fleet.lines(church, 15 * minute) == ["B Farm 23", "A Quay 41", "B Quay 49"]
+}
+
+test "a bus isn't shown where it will skip, even after it goes silent" {
+  fleet = fleet_after(Report { bus: 0, sent: 9 * minute, next: 0, skips: [1] })
+  expect fleet.lines(church, 10 * minute) == ["B Farm 23", "A Quay 41 live", "B Quay 49"]
+  expect fleet.lines(church, 14 * minute) == ["B Farm 23", "A Quay 41", "B Quay 49"]
+  expect fleet.lines(school, 10 * minute)[0] == "A Farm 20 live"
+}
+
+test "a bus that will turn back is shown as going only that far, and isn't shown beyond" {
+  turn = Turn { last: 2, resume: 5 }
+  fleet = fleet_after(Report { bus: 0, sent: 26 * minute, next: 1, delay: 15 * minute, turn })
+  now = 26 * minute
+  expect fleet.lines(church, now) == ["A School 30 live", "A Quay 42 live", "B Quay 49"]
+  expect fleet.lines(school, now) == ["B Farm 28", "A Quay 37 live", "B Quay 44"]
+  expect fleet.lines(farm, now) == ["B Quay 39"]
+  expect fleet.lines(farm, now + 4 * minute) == ["B Quay 39"]
+}
+
+test "after two minutes of silence, a bus goes back to its scheduled time" {
+  fleet = fleet_after(Report { bus: 0, sent: 14 * minute, next: 1, delay: 3 * minute })
+  expect fleet.lines(school, 16 * minute)[0] == "A Farm 23 live"
+  expect fleet.lines(school, 16 * minute + 1)[0] == "A Farm 20"
+  expect fleet.lines(school, 20 * minute + 1)[0] == "B Farm 28"
+}
+
+test "a report that was held up doesn't make a bus live" {
+  var fleet = Fleet.new(village())
+  expect fleet.receive(Report { bus: 0, sent: 11 * minute, next: 1 }, 14 * minute) == :kept
+  expect fleet.lines(church, 14 * minute)[0] == "A Farm 15"
 }

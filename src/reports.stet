@@ -21,6 +21,11 @@ pub fn Report.cuts_out(self, call: Size) -> Bool {
   @turn is some(turn) and turn.last < call < turn.resume
 }
 
+// Whether the bus only sets down at this call in order to turn, or has turned before it.
+pub fn Report.turns_back_by(self, call: Size) -> Bool {
+  @turn is some(turn) and turn.last <= call < turn.resume
+}
+
 pub fn Report.resumes_at(self, call: Size) -> Bool { @turn is some(turn) and call == turn.resume }
 
 // Whether the report describes something that a bus on this duty could do.
