@@ -21,3 +21,32 @@ func (d *Desk) Timetable() Timetable {
 	}
 	return timetable
 }
+
+// The desk has nowhere to put a report's skips or its turn.
+func (d *Desk) Receive(report Report) {
+	d.old.Receive(report.Bus, desk.Report{Sent: report.Sent, Next: report.Next, Delay: report.Delay})
+}
+
+func (d *Desk) LastReportSent(bus Int) *Int {
+	if report, ok := d.old.LastReport(bus); ok {
+		return &report.Sent
+	}
+	return nil
+}
+
+func (d *Desk) Boards(now Int) [][]Departure {
+	boards := make([][]Departure, len(d.old.Timetable().Stops))
+	for stop := range boards {
+		for _, line := range d.old.Board(stop, now) {
+			boards[stop] = append(boards[stop], Departure{
+				Bus:         line.Vehicle,
+				Call:        line.Call,
+				Stop:        stop,
+				Destination: line.Destination,
+				Time:        line.Time,
+				IsLive:      line.Live,
+			})
+		}
+	}
+	return boards
+}
