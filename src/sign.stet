@@ -1,0 +1,44 @@
+// What a waiting passenger sees of a board. Two boards differ only if they read differently here.
+import ./board { Departure }
+import ./timetable { Time, Timetable, minute }
+
+// A live bus counts down in whole minutes. Any other has its scheduled minute of the day, so a sign
+// never counts down to a bus that it knows nothing about.
+pub type When = due | minutes_away(Int) | scheduled(Int)
+
+pub data Line { route: Text, destination: Text, when: When }
+
+// A countdown is the difference between two clock minutes, so both signs tick at the same moment.
+pub fn when(departure: Departure, now: Time) -> When {
+  if not departure.is_live { return :scheduled(departure.time / minute) }
+  away = departure.time / minute - now / minute
+  if away == 0 { :due } else { :minutes_away(away) }
+}
+
+pub fn line(town: Timetable, departure: Departure, now: Time) -> Line {
+  Line {
+    route: town.duties[departure.bus].route,
+    destination: town.stops[departure.destination],
+    when: when(departure, now),
+  }
+}
+
+pub fn lines(town: Timetable, board: [Departure], now: Time) -> List<Line> {
+  board.map(departure => line(town, departure, now))
+}
+
+// The departure that's behind the first disagreement, or none if the boards read the same.
+pub fn disputed(town: Timetable, first: [Departure], second: [Departure], now: Time) -> Departure? {
+  if lines(town, first, now) == lines(town, second, now) { return none }
+
+  for at, one in first {
+    other = second.get(at) else return one
+    is_same_call = one.bus == other.bus and one.call == other.call
+    if not is_same_call or line(town, one, now) != line(town, other, now) {
+      // Both boards are in order, so the later of the two has only been pushed down by the sooner.
+      return if one.rank() <= other.rank() { one } else { other }
+    }
+  }
+
+  second[first.size]
+}

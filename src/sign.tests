@@ -1,0 +1,39 @@
+import ./helpers { village }
+
+const now = 10 * minute + 45
+
+fn live(bus: Size, time: Int) -> Departure {
+  Departure { bus, call: 1, stop: 1, destination: 3, time, is_live: true }
+}
+
+test "a live bus counts down, and any other has its scheduled time" {
+  expect when(live(0, 10 * minute + 59), now) == :due
+  expect when(live(0, 11 * minute), now) == :minutes_away(1)
+  expect when(Departure { ..live(0, now), is_live: false }, now) == :scheduled(10)
+}
+
+test "boards agree if only their seconds differ, or which bus it is" {
+  expect disputed(village(), [live(0, 15 * minute)], [live(1, 15 * minute + 59)], now) is none
+  expect disputed(village(), [], [], now) is none
+}
+
+test "boards differ by a minute, a label, a destination or a missing line" {
+  bus = live(0, 15 * minute)
+  for other in [
+    live(0, 16 * minute),
+    Departure { ..bus, is_live: false },
+    Departure { ..bus, destination: 2 },
+  ] {
+    expect disputed(village(), [bus], [other], now) == bus
+  }
+
+  expect disputed(village(), [bus], [], now) == bus
+  expect disputed(village(), [], [bus], now) == bus
+}
+
+test "the disputed bus is the extra one, and not the one that it pushed down" {
+  real = live(1, 15 * minute + 30)
+  ghost = live(0, each(now, 15 * minute))
+  expect disputed(village(), [ghost, real], [real], now) == ghost
+  expect disputed(village(), [real], [ghost, real], now) == ghost
+}
