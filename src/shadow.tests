@@ -1,0 +1,105 @@
+import ./made_up_day
+import ./reports { Report, Turn }
+import ./timetable { hour, minute }
+
+// Bus 101 leaves Harbor at 06:00 by call 0, Fish Market at 06:06, Town Hall at 06:12 and Station at
+// 06:17. It's at Hospital from 06:24 to 06:30, and back at Station at 06:37 by call 6.
+const six = 6 * hour
+const fish_market = 1
+const station = 3
+const hospital = 4
+
+fn on_time(report: Report) -> Delivery { Delivery { arrives: report.sent, report } }
+
+// Bus 101 says the same thing every 30 seconds, between these minutes after six.
+fn repeated(from: Int, until: Int, report: Report) -> List<Delivery> {
+  List.filled_by((until - from) * 2, at => on_time(Report {
+    ..report,
+    sent: six + from * minute + at * 30,
+  }))
+}
+
+// The stop's differences up to a minute after six, each with its cause, call, start and length.
+fn found(stop: Size, until: Int, deliveries: [Delivery]) -> List<(Cause, Int, Int, Int)> {
+  var shadow = Shadow.new()
+  shadow.play(
+    Day { opens: six, closes: six + until * minute, journeys: [], deliveries },
+    (_, _) => {},
+  )
+  shadow.histories[stop].differences.map(difference => {
+    dispute = difference.dispute
+    (dispute.cause, Int(dispute.call), difference.from - six, difference.seconds())
+  })
+}
+
+const leaving_harbor = Report { bus: 0, sent: six, next: 1 }
+
+test "the boards agree about a bus that's on time and reporting" {
+  expect found(each(0..11), until: 6, repeated(0, 6, leaving_harbor)).is_empty()
+}
+
+test "a silent bus is disputed from the first redraw after two minutes, until it reports" {
+  deliveries = [
+    on_time(leaving_harbor),
+    on_time(Report { bus: 0, sent: six + 10 * minute, next: 2 }),
+  ]
+  expect found(fish_market, until: 11, deliveries) == [(:silent, 1, 135, 465)]
+}
+
+test "a skipped stop is disputed until the bus is past it" {
+  deliveries = repeated(0, 6, Report { ..leaving_harbor, skips: [1] })
+    + repeated(6, 8, Report { ..leaving_harbor, next: 2 })
+  expect found(fish_market, until: 8, deliveries) == [(:skipped_stop, 1, 0, 360)]
+}
+
+test "a report that was overtaken is disputed until the next one" {
+  passed = repeated(6, 8, Report { ..leaving_harbor, next: 2 })
+  late = Delivery { arrives: six + 6 * minute + 10, report: leaving_harbor }
+  expect found(fish_market, until: 8, passed[..1] + [late] + passed[1..])
+    == [(:older_report, 1, 375, 15)]
+}
+
+test "a delay that the layover can't absorb is disputed on the next trip" {
+  late = Report { ..leaving_harbor, next: 4, delay: 10 * minute }
+  expect found(hospital, until: 33, repeated(27, 33, late)) == [(:carried_delay, 5, 1620, 360)]
+}
+
+test "a bus that has turned round early is disputed while it waits" {
+  early = Report { ..leaving_harbor, next: 5, delay: -2 * minute }
+  expect found(hospital, until: 27, repeated(22, 27, early)) == [(:not_that_early, 5, 1320, 300)]
+}
+
+test "a bus that will turn back is disputed at the turn and beyond it" {
+  turning = Report {
+    ..leaving_harbor,
+    next: 2,
+    delay: 10 * minute,
+    turn: Turn { last: 3, resume: 6 },
+  }
+
+  deliveries = repeated(17, 22, turning)
+  expect found(station, until: 22, deliveries) == [(:turned_early, 3, 1020, 300)]
+  expect found(hospital, until: 22, deliveries) == [(:turned_early, 5, 1020, 300)]
+}
+
+test "all day, a redraw is in one difference if the signs read differently, and else in none" {
+  var shadow = Shadow.new()
+  town = copy shadow.town
+  var differing = town.stops.map(_ => List<Int>())
+  shadow.play(made_up_day.make(town, each(1, 2)), (now, boards) => {
+    for stop, edit times in differing {
+      if sign.lines(town, boards.by_old[stop], now) != sign.lines(town, boards.by_new[stop], now) {
+        times.push(now)
+      }
+    }
+  })
+
+  for stop, history in shadow.histories {
+    var covered = List<Int>()
+    for difference in history.differences {
+      for now in difference.from..difference.until by redraw { covered.push(now) }
+    }
+
+    expect not covered.is_empty() and covered == differing[stop]
+  }
+}
