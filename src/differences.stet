@@ -5,13 +5,13 @@ import ./timetable { Time }
 // The boards are redrawn this often, in seconds, so each thing that they show lasts this long.
 pub const redraw = 15
 
-pub table Cause  | title: Str {
-  silent         | "silent bus"
-  skipped_stop   | "skipped stop"
-  turned_early   | "early turnaround"
-  carried_delay  | "carried delay"
-  not_that_early | "can't leave early"
-  older_report   | "older report"
+pub table Cause | title: Str {
+  silent        | "silent bus"
+  skipped_stop  | "skipped stop"
+  turned_early  | "early turnaround"
+  carried_delay | "carried delay"
+  early_start   | "early start"
+  older_report  | "older report"
 }
 
 // What the first disagreement between two boards is about.

@@ -69,5 +69,5 @@ fn cause(bus: Bus, call: Size, desk_report_sent: Time?, now: Time) -> Cause {
 
   if not bus.is_live(now) { return :silent }
   if call >= report.next and calls[call].trip > calls[report.next].trip { return :carried_delay }
-  if desk_report_sent != report.sent { :older_report } else { :not_that_early }
+  if desk_report_sent != report.sent { :older_report } else { :early_start }
 }

@@ -66,7 +66,7 @@ test "a delay that the layover can't absorb is disputed on the next trip" {
 
 test "a bus that has turned round early is disputed while it waits" {
   early = Report { ..leaving_harbor, next: 5, delay: -2 * minute }
-  expect found(hospital, until: 27, repeated(22, 27, early)) == [(:not_that_early, 5, 1320, 300)]
+  expect found(hospital, until: 27, repeated(22, 27, early)) == [(:early_start, 5, 1320, 300)]
 }
 
 test "a bus that will turn back is disputed at the turn and beyond it" {

@@ -1,0 +1,82 @@
+// Words the differences for a reader.
+import ./board { Departure }
+import ./differences { Cause, Difference }
+import ./made_up_day { Day }
+import ./sign
+import ./timetable { Time, Timetable, hour, minute }
+
+const board_width = 36
+
+// As in 07:42.
+fn clock(time: Int) -> Text {
+  "{(time / hour % 24).zero_pad(2)}:{(time / minute % 60).zero_pad(2)}"
+}
+
+// As in 07:42:15.
+fn exact_clock(time: Time) -> Text { "{clock(time)}:{(time % minute).zero_pad(2)}" }
+
+fn length(seconds: Int) -> Text {
+  rest = "{(seconds % minute).zero_pad(2)}s"
+  if seconds < minute { return "{seconds}s" }
+  if seconds < hour { return "{seconds / minute}m {rest}" }
+  "{seconds / hour}h {(seconds / minute % 60).zero_pad(2)}m {rest}"
+}
+
+table explanation(cause: Cause) -> Str {
+  :silent        => "had gone silent"
+  :skipped_stop  => "was going to skip this stop"
+  :turned_early  => "was turning back early"
+  :carried_delay => "was still late from an earlier trip"
+  :early_start   => "was early, and had to wait to start"
+  :older_report  => "had an old report arrive late"
+}
+
+fn sign_text(line: sign.Line) -> Text {
+  when = match line.when {
+    :due => "   Due live"
+    :minutes_away(count) => "{count} min".pad_start(6) + " live"
+    :scheduled(at) => " {clock(at * minute)} scheduled"
+  }
+
+  "{line.route.pad_end(2)} {line.destination.pad_end(12)} {when}"
+}
+
+// One of a difference's two boards, with a mark on the disputed departure.
+fn board_text(town: Timetable, shown: [Departure], difference: Difference) -> List<Text> {
+  if shown.is_empty() { return ["  No more departures"] }
+  dispute = difference.dispute
+  shown.map(departure => {
+    mark = if departure.bus == dispute.bus and departure.call == dispute.call { "*" } else { " " }
+    "{mark} {sign_text(sign.line(town, departure, difference.from))}"
+  })
+}
+
+fn side_by_side(left: [Text], right: [Text]) -> Text {
+  var text = ""
+  for at in 0..max(left.size, right.size) {
+    row = "  " + (left.get(at) else "").pad_end(board_width) + (right.get(at) else "")
+    text.add("{row.trim_end()}\n")
+  }
+
+  text
+}
+
+// When and why the boards differed, what really happened, and both boards as the difference began.
+pub fn difference(town: Timetable, day: Day, stop: Size, found: Difference) -> Text {
+  dispute = found.dispute
+  duty = town.duties[dispute.bus]
+  outcome = match day.journeys[dispute.bus].left(dispute.call) {
+    some(time) => "It really left at {clock(time)}."
+    none => "It never picked up here."
+  }
+
+  "{town.stops[stop]}, {exact_clock(found.from)} to {exact_clock(found.until)}, "
+    + "for {length(found.seconds())}\n"
+    + "  Bus {duty.bus}, scheduled for {clock(duty.calls[dispute.call].time)}, "
+    + "{explanation(dispute.cause)}. {outcome}\n"
+    + side_by_side(["  Old board"], ["  New board"])
+    + side_by_side(
+      board_text(town, found.old_board, found),
+      board_text(town, found.new_board, found),
+    )
+}
