@@ -1,6 +1,6 @@
 // Joins the moments at which one stop's two boards differ into stretches of time.
 import ./board { Departure }
-import ./timetable { Time }
+import ./timetable { Time, minute }
 
 // The boards are redrawn this often, in seconds, so each thing that they show lasts this long.
 pub const redraw = 15
@@ -17,36 +17,46 @@ pub table Cause | title: Str {
 // What the first disagreement between two boards is about.
 pub data Dispute { bus: Size, call: Size, cause: Cause }
 
-// The boards are as they stood at `from`.
-pub data Difference {
-  dispute: Dispute,
-  from: Time,
-  until: Time,
-  old_board: List<Departure>,
-  new_board: List<Departure>,
-}
+// A stop's two boards, as they were drawn at one moment.
+pub data Snapshot { at: Time, old_board: List<Departure>, new_board: List<Departure> }
+
+// A delay often begins as one minute and grows, so `widest` has the boards from the first moment at
+// which they were furthest apart.
+pub data Difference { dispute: Dispute, from: Time, until: Time, widest: Snapshot }
 
 pub fn Difference.seconds(self) -> Int { @until - @from }
+
+pub fn Dispute.is_about(self, departure: Departure) -> Bool {
+  departure.bus == @bus and departure.call == @call
+}
+
+// How many minutes apart the boards are, on the first line that has the disputed departure. It's 0
+// if either board stops short of that line.
+fn Snapshot.gap(self, dispute: Dispute) -> Int {
+  for at, by_old in @old_board {
+    by_new = @new_board.get(at) else break
+    if dispute.is_about(by_old) or dispute.is_about(by_new) {
+      return (by_old.time / minute - by_new.time / minute).abs()
+    }
+  }
+
+  0
+}
 
 pub type History { pub readonly differences: List<Difference> = [] }
 
 pub fn History.new() -> History { History {} }
 
-// Records that the boards drawn at `now` differ. A difference goes on while its dispute is the
+// Records a redraw at which the boards differed. A difference goes on while its dispute is the
 // same.
-pub fn History.record(
-  edit self,
-  now: Time,
-  dispute: Dispute,
-  old_board: [Departure],
-  new_board: [Departure],
-) {
-  require @differences.last() is not some(last) or last.until <= now
+pub fn History.record(edit self, dispute: Dispute, take seen: Snapshot) {
+  require @differences.last() is not some(last) or last.until <= seen.at
 
-  until = now + redraw
-  if edit @differences.last() is some(last) and last.until == now and last.dispute == dispute {
+  until = seen.at + redraw
+  if edit @differences.last() is some(last) and last.until == seen.at and last.dispute == dispute {
     last.until = until
+    if seen.gap(dispute) > last.widest.gap(dispute) { last.widest = seen }
   } else {
-    @differences.push(Difference { dispute, from: now, until, old_board, new_board })
+    @differences.push(Difference { dispute, from: seen.at, until, widest: seen })
   }
 }

@@ -5,7 +5,9 @@ const another = Dispute { bus: 0, call: 1, cause: :skipped_stop }
 fn stretches(redraws: [Dispute?]) -> List<(Int, Int)> {
   var history = History.new()
   for at, seen in redraws {
-    if seen is some(dispute) { history.record(at * redraw, dispute, [], []) }
+    if seen is some(dispute) {
+      history.record(dispute, Snapshot { at: at * redraw, old_board: [], new_board: [] })
+    }
   }
 
   history.differences.map(difference => (Int(difference.from), difference.seconds()))
@@ -17,11 +19,13 @@ test "a difference lasts until the boards agree, or differ over something else" 
   expect stretches([one, one, another, one]) == [(0, 30), (30, 15), (45, 15)]
 }
 
-test "a difference keeps the boards that it began with" {
-  first = Departure { bus: 0, call: 1, stop: 1, destination: 3, time: 60, is_live: true }
+test "a difference keeps the boards from when they were first furthest apart" {
+  by_old = Departure { bus: 0, call: 1, stop: 1, destination: 3, time: 5 * minute, is_live: true }
   var history = History.new()
-  history.record(0, one, [first], [])
-  history.record(redraw, one, [Departure { ..first, time: 90 }], [])
-  expect history.differences
-    == [Difference { dispute: one, from: 0, until: 30, old_board: [first], new_board: [] }]
+  for at, late in [1, 4, 4, 2] {
+    by_new = Departure { ..by_old, time: by_old.time + late * minute }
+    history.record(one, Snapshot { at: at * redraw, old_board: [by_old], new_board: [by_new] })
+  }
+
+  expect history.differences.map(difference => difference.widest.at) == [redraw]
 }

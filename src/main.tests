@@ -14,7 +14,7 @@ test "a difference has its stop, its length, its cause and both boards" {
   expect Stdout.out.starts_with("""
     Library, 06:12:30 to 06:12:45, for 15s
       Bus 201, scheduled for 06:10, had an old report arrive late. It really left at 06:10.
-        Old board                           New board
+        Old board at 06:12:30               New board
       * 2  Airport         Due live         7  Stadium       8 min live
         7  Stadium       8 min live         2  Airport       06:30 scheduled
         2  Airport       06:30 scheduled    2  Airport       06:50 scheduled

@@ -44,10 +44,9 @@ fn sign_text(line: sign.Line) -> Text {
 // One of a difference's two boards, with a mark on the disputed departure.
 fn board_text(town: Timetable, shown: [Departure], difference: Difference) -> List<Text> {
   if shown.is_empty() { return ["  No more departures"] }
-  dispute = difference.dispute
   shown.map(departure => {
-    mark = if departure.bus == dispute.bus and departure.call == dispute.call { "*" } else { " " }
-    "{mark} {sign_text(sign.line(town, departure, difference.from))}"
+    mark = if difference.dispute.is_about(departure) { "*" } else { " " }
+    "{mark} {sign_text(sign.line(town, departure, difference.widest.at))}"
   })
 }
 
@@ -61,7 +60,7 @@ fn side_by_side(left: [Text], right: [Text]) -> Text {
   text
 }
 
-// When and why the boards differed, what really happened, and both boards as the difference began.
+// When and why the boards differed, what really happened, and both boards at their furthest apart.
 pub fn difference(town: Timetable, day: Day, stop: Size, found: Difference) -> Text {
   dispute = found.dispute
   duty = town.duties[dispute.bus]
@@ -74,9 +73,9 @@ pub fn difference(town: Timetable, day: Day, stop: Size, found: Difference) -> T
     + "for {length(found.seconds())}\n"
     + "  Bus {duty.bus}, scheduled for {clock(duty.calls[dispute.call].time)}, "
     + "{explanation(dispute.cause)}. {outcome}\n"
-    + side_by_side(["  Old board"], ["  New board"])
+    + side_by_side(["  Old board at {exact_clock(found.widest.at)}"], ["  New board"])
     + side_by_side(
-      board_text(town, found.old_board, found),
-      board_text(town, found.new_board, found),
+      board_text(town, found.widest.old_board, found),
+      board_text(town, found.widest.new_board, found),
     )
 }

@@ -1,7 +1,7 @@
 // Runs the old desk and the new predictions side by side, on the same reports.
 import ./board { Departure }
 import ./bus { Bus }
-import ./differences { Cause, Dispute, History, redraw }
+import ./differences { Cause, Dispute, History, Snapshot, redraw }
 import ./fleet { Fleet }
 import ./made_up_day { Day, Delivery }
 import ./old_desk { Desk }
@@ -54,7 +54,10 @@ fn Shadow.compare(edit self, boards: Boards, now: Time) {
     old_board = boards.by_old[stop]
     Departure { bus, call, .. } = sign.disputed(@town, old_board, new_board, now) else continue
     why = cause(@fleet.buses[bus], call, @desk.last_report_sent(bus), now)
-    @histories[stop].record(now, Dispute { bus, call, cause: why }, old_board, new_board)
+    @histories[stop].record(
+      Dispute { bus, call, cause: why },
+      Snapshot { at: now, old_board, new_board },
+    )
   }
 }
 
