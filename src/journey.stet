@@ -14,7 +14,7 @@ const late_enough_to_turn = 9 * minute
 // the stretch begins, and `delay` is what it would report at the end.
 data Leg { status: Report, until: Time, delay: Int }
 
-pub type Journey { bus: Size, call_count: Size, legs: List<Leg> }
+pub type Journey { bus: Size, duty: Duty, legs: List<Leg> }
 
 // Drives the bus through its duty. `bus` is its place in the timetable.
 pub fn drive(duty: Duty, bus: Size, edit rng: Rng) -> Journey {
@@ -46,7 +46,7 @@ pub fn drive(duty: Duty, bus: Size, edit rng: Rng) -> Journey {
     }
   }
 
-  Journey { bus, call_count: duty.calls.size, legs }
+  Journey { bus, duty, legs }
 }
 
 // The seconds that a bus loses between two stops.
@@ -88,7 +88,7 @@ pub fn Journey.end(self) -> Time { @legs[@legs.size - 1].until }
 // What the bus would report at this time. Any hold-up comes at the start of a leg.
 pub fn Journey.report(self, now: Time) -> Report {
   leg = @legs.get(@legs.partition_point(leg => leg.until <= now))
-    else return Report { bus: @bus, sent: now, next: @call_count }
+    else return Report { bus: @bus, sent: now, next: @duty.calls.size }
 
   Report {
     ..leg.status,
@@ -99,8 +99,14 @@ pub fn Journey.report(self, now: Time) -> Report {
 
 // When the bus really left this call, or none if it didn't stop there to pick anyone up.
 pub fn Journey.left(self, call: Size) -> Time? {
+  if @duty.ends_trip(call) { return none }
   leg = try @legs.get(@legs.partition_point(leg => leg.status.next < call))
   status = leg.status
   if status.next != call or status.skips.has(call) or status.turns_back_by(call) { return none }
   leg.until
+}
+
+// How many times the bus really picked up.
+pub fn Journey.departure_count(self) -> Int {
+  @legs.count(leg => @left(leg.status.next) is not none)
 }

@@ -32,7 +32,11 @@ test "every report is possible, and is true to the journey" (seed: Int) {
     expect fleet.receive(report, delivery.arrives) is :kept | :outdated
 
     driven = day.journeys[report.bus]
-    if driven.left(report.next) is some(time) { expect time > report.sent }
+    calls = town.duties[report.bus].calls
+    if report.next < calls.size and driven.left(report.next) is some(time) {
+      expect time > report.sent
+    }
+
     if report.next > 0 and driven.left(report.next - 1) is some(time) { expect time <= report.sent }
     for call in report.skips { expect driven.left(call) is none }
   }

@@ -7,6 +7,7 @@ import system
 import ./differences { Difference }
 import ./made_up_day
 import ./printout
+import ./score { Score }
 import ./shadow { Shadow }
 
 // Plays a made-up day through the old departure board and the new one, and prints each difference
@@ -56,12 +57,19 @@ fn run(options: Options) {
   }
 
   day = made_up_day.make(trial.town, options.seed)
-  trial.play(day, (_, _) => {})
+  var old_score = Score {}, new_score = Score {}
+  trial.play(day, (now, boards) => {
+    old_score.mark(boards.by_old, day.journeys, now)
+    new_score.mark(boards.by_new, day.journeys, now)
+  })
 
   io.with_stdout(add => {
     for (stop, difference) in chosen(trial, only_stop, options.longest) {
       add(printout.difference(trial.town, day, stop, difference) + "\n")
     }
+
+    add(printout.causes(trial.histories) + "\n")
+    add(printout.scores(day, old_score, new_score))
   })
 }
 

@@ -30,6 +30,27 @@ test "--longest lists that many, longest first" {
   ]
 }
 
+test "the totals follow, and cover every stop" {
+  Env.arguments = ["--stop", "Harbor", "--longest", "0"]
+  expect main() == 0
+  expect Stdout.out == """
+    Cause, at all stops  Differences       In all     Longest
+    silent bus                    53   7h 27m 00s     17m 30s
+    skipped stop                   5   1h 08m 15s     23m 00s
+    early turnaround              20   2h 38m 30s     28m 00s
+    carried delay                 79  18h 22m 00s  1h 08m 30s
+    early start                  154  11h 25m 00s      7m 30s
+    older report                  53      18m 30s         45s
+    all causes                   364  41h 19m 15s  1h 08m 30s
+
+    Against what really happened             Old board  New board
+    buses shown as Due that didn't come             62          0
+    time that they were shown so            4h 41m 15s         0s
+    buses that left while not on the board           0          4
+
+    """
+}
+
 test "an unknown stop is refused, with the names of the real ones" {
   Env.arguments = ["--stop", "Moon"]
   expect main() == 2 and Stdout.out == ""

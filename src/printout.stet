@@ -1,7 +1,9 @@
 // Words the differences for a reader.
+import unicode
 import ./board { Departure }
-import ./differences { Cause, Difference }
+import ./differences { Cause, Difference, History }
 import ./made_up_day { Day }
+import ./score { Score }
 import ./sign
 import ./timetable { Time, Timetable, hour, minute }
 
@@ -78,4 +80,52 @@ pub fn difference(town: Timetable, day: Day, stop: Size, found: Difference) -> T
       board_text(town, found.widest.old_board, found),
       board_text(town, found.widest.new_board, found),
     )
+}
+
+fn totals_row(title: Str, found: [Difference]) -> List<Text> {
+  longest = found.map(one => one.seconds()).max()
+  [
+    title,
+    "{found.size}",
+    length(found.sum(one => one.seconds())),
+    longest.map(n => length(n)) else "-",
+  ]
+}
+
+// How often and for how long each cause made boards differ, added up over every stop.
+pub fn causes(histories: [History]) -> Text {
+  found = histories.flat_map(history => history.differences)
+  var rows: List<List<Text>> = [["Cause, at all stops", "Differences", "In all", "Longest"]]
+  for cause in Cause.all {
+    rows.push(totals_row(cause.title, found.filter(one => one.dispute.cause == cause)))
+  }
+
+  rows.push(totals_row("all causes", found))
+  unicode.format_table(rows, [:left, :right, :right, :right])
+}
+
+// How each side did against what the buses really did.
+pub fn scores(day: Day, by_old: Score, by_new: Score) -> Text {
+  departures = day.journeys.sum(driven => driven.departure_count())
+  unicode.format_table(
+    [
+      ["Against what really happened", "Old board", "New board"],
+      [
+        "buses shown as Due that didn't come",
+        "{by_old.falsely_due.size}",
+        "{by_new.falsely_due.size}",
+      ],
+      [
+        "time that they were shown so",
+        length(by_old.falsely_due_seconds),
+        length(by_new.falsely_due_seconds),
+      ],
+      [
+        "buses that left while not on the board",
+        "{departures - by_old.shown_on_leaving}",
+        "{departures - by_new.shown_on_leaving}",
+      ],
+    ],
+    [:left, :right, :right],
+  )
 }
