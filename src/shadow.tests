@@ -103,3 +103,29 @@ test "all day, a redraw is in one difference if the signs read differently, and 
     expect not covered.is_empty() and covered == differing[stop]
   }
 }
+
+test "all day, the new boards keep their rules against what really happened" {
+  set_time_limit(120s)
+  var shadow = Shadow.new()
+  day = made_up_day.make(shadow.town, each(1..=4))
+  var heard = day.journeys.map(_ => Report { bus: 0, sent: 0, next: 0 }), delivered = 0
+  shadow.play(day, (now, boards) => {
+    while day.deliveries.get(delivered) is some(delivery) and delivery.arrives <= now {
+      report = delivery.report
+      if report.sent > heard[report.bus].sent { heard[report.bus] = report }
+      delivered += 1
+    }
+
+    for shown in boards.by_new {
+      for departure in shown {
+        newest = heard[departure.bus]
+        expect departure.call >= newest.next and not newest.skips.has(departure.call)
+        expect departure.is_live == (now - newest.sent <= 2 * minute)
+
+        // A bus that leaves unheard, or early and silent, can linger, but only for two minutes.
+        left = day.journeys[departure.bus].left(departure.call)
+        if left is some(time) { expect now <= time + 2 * minute }
+      }
+    }
+  })
+}
