@@ -17,6 +17,17 @@ pub fn Departure.rank(self) -> (Int, Int, Int) { (@time, @bus, @call) }
 
 // The stop's next few departures.
 pub fn at_stop(departures: [Departure], stop: Size) -> List<Departure> {
+  claim result.size <= lines
+  claim every shown in result { shown.stop == stop and departures.has(shown) }
+  claim every at in 1..result.size { result[at - 1].time <= result[at].time }
+
+  // A departure is left off only if the board is full of others that are no later.
+  claim every departure in departures {
+    if departure.stop == stop and not result.has(departure) {
+      result.size == lines and every shown in result { shown.time <= departure.time }
+    }
+  }
+
   var board = departures.filter(departure => departure.stop == stop)
   board.sort_by(departure => departure.rank())
   board.truncate(lines)

@@ -15,6 +15,20 @@ pub fn Bus.new(take duty: Duty) -> Bus { Bus { duty } }
 
 // This is the only way that a Bus changes.
 pub fn Bus.receive(edit self, report: Report, now: Time) -> Receipt {
+  // An older report never replaces a newer one, and a newer one that could be true is always kept.
+  claim if old @newest is some(held) { @newest is some(kept) and kept.sent >= held.sent }
+  claim if report.sent <= now and report.fits(@duty) {
+    @newest is some(kept) and kept.sent >= report.sent
+  }
+
+  claim if result is :kept {
+    @newest == report and report.sent <= now
+  } else {
+    @newest == old @newest
+  }
+
+  claim @duty == old @duty
+
   // A report from a clock that's fast would shut out the true ones, and keep a silent bus live.
   if report.sent > now { return :from_the_future }
   if not report.fits(@duty) { return :impossible }
@@ -49,15 +63,67 @@ fn Bus.destination(self, call: Size) -> Size {
 }
 
 fn Bus.times(self, now: Time) -> List<Int> {
+  claim result.size == @duty.calls.size
+  claim every later in 0..result.size {
+    every earlier in 0..later { result[earlier] <= result[later] }
+  }
+
+  claim every at, time in result {
+    if @is_silent(now) { time == @duty.calls[at].time } else { time >= now }
+  }
+
   if @is_live(now) and @newest is some(report) { return forecast.times(@duty, report, now) }
   @duty.calls.map(call => Int(call.time))
 }
 
+// The rules in a passenger's terms. They're written apart from the code above, which they judge.
+pub spec fn Bus.has_passed_or_will_skip(self, call: Int) -> Bool {
+  @newest is some(report)
+    and (call < report.next
+      or (any skipped in report.skips { skipped == call })
+      or (report.turn is some(turn) and turn.last <= call < turn.resume))
+}
+
+pub spec fn Bus.is_silent(self, now: Int) -> Bool {
+  @newest is not some(report) or now > report.sent + 120
+}
+
+pub spec fn Bus.is_still_coming(self, call: Int, now: Int) -> Bool {
+  calls = @duty.calls
+  0 <= call < calls.size - 1
+    and calls[call].trip == calls[call + 1].trip
+    and not @has_passed_or_will_skip(call)
+    and (not @is_silent(now) or calls[call].time >= now)
+}
+
+pub spec fn Bus.may_show(self, shown: Departure, now: Int) -> Bool {
+  @is_still_coming(shown.call, now)
+    and shown.stop == @duty.calls[shown.call].stop
+    and shown.time >= now
+    and shown.is_live == not @is_silent(now)
+    and (shown.is_live or shown.time == @duty.calls[shown.call].time)
+}
+
 // The departures that the bus has left to make, in order. `number` is its place in the timetable.
 pub fn Bus.departures(self, number: Size, now: Time) -> List<Departure> {
+  claim every shown in result { shown.bus == number and @may_show(shown, now) }
+  claim every call in 0..@duty.calls.size {
+    if @is_still_coming(call, now) {
+      any shown in result { shown.call == call }
+    }
+  }
+
+  claim every one in result {
+    every other in result {
+      if one.call <= other.call { one.time <= other.time }
+    }
+  }
+
   times = @times(now)
   var departures = List<Departure>()
   for at, call in @duty.calls {
+    invariant every shown in departures { shown.call < at and shown.time == times[shown.call] }
+
     if times[at] >= now and @picks_up(at) {
       departures.push(Departure {
         bus: number,

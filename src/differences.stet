@@ -44,6 +44,13 @@ fn Snapshot.gap(self, dispute: Dispute) -> Int {
 }
 
 pub type History { pub readonly differences: List<Difference> = [] }
+  // Differences are in order, and no moment is in two of them.
+  claim every one in @differences { one.from < one.until }
+  claim every at in 1..@differences.size { @differences[at - 1].until <= @differences[at].from }
+
+spec fn total_seconds(differences: [Difference]) -> Int {
+  differences.sum(one => one.until - one.from)
+}
 
 pub fn History.new() -> History { History {} }
 
@@ -51,6 +58,12 @@ pub fn History.new() -> History { History {} }
 // same.
 pub fn History.record(edit self, dispute: Dispute, take seen: Snapshot) {
   require @differences.last() is not some(last) or last.until <= seen.at
+
+  claim total_seconds(@differences) == total_seconds(old @differences) + redraw
+  claim @differences.last() is some(last)
+    and last.dispute == dispute
+    and last.from <= old seen.at
+    and last.until == old seen.at + redraw
 
   until = seen.at + redraw
   if edit @differences.last() is some(last) and last.until == seen.at and last.dispute == dispute {

@@ -11,11 +11,46 @@ pub fn Fleet.new(timetable: Timetable) -> Fleet {
 }
 
 pub fn Fleet.receive(edit self, report: Report, now: Time) -> Receipt {
+  claim @buses.size == (old @buses).size
+  claim every at, bus in @buses { at == report.bus or bus == (old @buses)[at] }
+
+  // No bus's report is ever replaced by an older one.
+  claim every at, bus in old @buses {
+    if bus.newest is some(held) { @buses[at].newest is some(kept) and kept.sent >= held.sent }
+  }
+
+  // A report that could be true is only passed over for one that's at least as new.
+  claim if @buses.get(report.bus) is some(bus) and report.sent <= now and report.fits(bus.duty) {
+    bus.newest is some(kept) and kept.sent >= report.sent
+  }
+
   if report.bus >= @buses.size { return :impossible }
   @buses[report.bus].receive(report, now)
 }
 
+spec fn is_in_order(one: Departure, other: Departure) -> Bool {
+  if one.bus == other.bus and one.call <= other.call { one.time <= other.time } else { true }
+}
+
+spec fn lists(departures: [Departure], bus: Int, call: Int) -> Bool {
+  any shown in departures { shown.bus == bus and shown.call == call }
+}
+
 fn Fleet.departures(self, now: Time) -> List<Departure> {
+  claim every shown in result {
+    shown.bus < @buses.size and @buses[shown.bus].may_show(shown, now)
+  }
+
+  claim every one in result {
+    every other in result { is_in_order(one, other) }
+  }
+
+  claim every number, bus in @buses {
+    every call in 0..bus.duty.calls.size {
+      if bus.is_still_coming(call, now) { lists(result, number, call) }
+    }
+  }
+
   var departures = List<Departure>()
   for number, bus in @buses { departures.append(bus.departures(number, now)) }
   departures
@@ -23,6 +58,33 @@ fn Fleet.departures(self, now: Time) -> List<Departure> {
 
 // The board at each stop.
 pub fn Fleet.boards(self, now: Time) -> List<List<Departure>> {
+  claim result.size == @stop_count
+
+  // No bus is shown where it has passed or will skip, and a silent one has its scheduled time.
+  claim every stop, here in result {
+    every shown in here {
+      shown.stop == stop and shown.bus < @buses.size and @buses[shown.bus].may_show(shown, now)
+    }
+  }
+
+  // Across all the boards, a bus's times never run backward.
+  claim every here in result {
+    every there in result {
+      every one in here {
+        every other in there { is_in_order(one, other) }
+      }
+    }
+  }
+
+  // A bus that's still coming is on its stop's board, unless that's full.
+  claim every number, bus in @buses {
+    every at, call in bus.duty.calls {
+      if bus.is_still_coming(at, now) and call.stop < result.size {
+        lists(result[call.stop], number, at) or result[call.stop].size == board.lines
+      }
+    }
+  }
+
   departures = @departures(now)
   List.filled_by(@stop_count, stop => board.at_stop(departures, stop))
 }

@@ -10,6 +10,8 @@ pub data Line { route: Text, destination: Text, when: When }
 
 // A countdown is the difference between two clock minutes, so both signs tick at the same moment.
 pub fn when(departure: Departure, now: Time) -> When {
+  claim (result is :scheduled(_)) == not departure.is_live
+
   if not departure.is_live { return :scheduled(departure.time / minute) }
   away = departure.time / minute - now / minute
   if away == 0 { :due } else { :minutes_away(away) }
@@ -29,6 +31,8 @@ pub fn lines(town: Timetable, board: [Departure], now: Time) -> List<Line> {
 
 // The departure that's behind the first disagreement, or none if the boards read the same.
 pub fn disputed(town: Timetable, first: [Departure], second: [Departure], now: Time) -> Departure? {
+  claim (result is none) == (lines(town, first, now) == lines(town, second, now))
+
   if lines(town, first, now) == lines(town, second, now) { return none }
 
   for at, one in first {
