@@ -20,3 +20,19 @@
 5. A bus that's still coming isn't left off my board, unless sooner ones fill it, or it's silent
    and its scheduled time has gone by.
 6. Every moment at which the two boards read differently is counted once, and no other moment is.
+
+## Other rules
+- A report's age runs from when it was sent, and not from when it arrived.
+- Of two reports sent in the same second, the one from further along counts as newer.
+- The new board ignores a report that's dated in the future, or that doesn't fit the bus's duty.
+- Each report is complete, so one that leaves out an earlier skip or turn withdraws it. Those in a
+  silent bus's last report still hold.
+- A silent bus leaves the board when its scheduled time goes by, even if it was last heard running
+  late. That's where the new board's "buses that left while not on the board" come from.
+- A bus that hasn't left a stop by its time is taken to be at least that late, whatever it reports.
+- A bus may run early within a trip, but is never predicted to start one early.
+- A bus that will turn back has the turning stop as its destination. A skip doesn't change the
+  destination.
+- A bus isn't listed at the stop where its trip ends.
+- Once a bus is live, all its remaining trips are, on both boards.
+- Buses that are due in the same second are listed in the timetable's order.
