@@ -46,7 +46,7 @@ there within two minutes either side. The totals always cover the whole town.
 It exits with 0 however many differences it finds, 2 for a wrong option, and 1 if output was lost.
 
 ## What's proved
-Of the new boards, for any timetable and any reports:
+Of the new boards, for any timetable that's in order, and any reports:
 - A bus is never shown at a stop that its newest report says it has passed or will skip, including
   those beyond an early turnaround.
 - Across all the boards at one moment, a bus's times never run backward, and none is in the past.
@@ -54,8 +54,9 @@ Of the new boards, for any timetable and any reports:
 - A bus whose newest report is over two minutes old is never live, and has its scheduled time.
 - A bus that's still coming is on its stop's board, unless the board is full, or the bus is silent
   and its scheduled time has gone by.
-- A bus is predicted to start each later trip on time, or two minutes after it's predicted to end the
-  one before, whichever is later.
+
+Of the forecast: a bus starts each later trip on time, or two minutes after it ends the one before,
+whichever is later. That the boards show the forecast's times is only tested.
 
 Of the comparison: a dispute is found exactly when the two signs read differently. One stop's
 differences never overlap, and each redraw that's recorded adds exactly 15 seconds to them.
