@@ -23,8 +23,10 @@
 
 ## Other rules
 - A report's age runs from when it was sent, and not from when it arrived.
-- Of two reports sent in the same second, the one from further along counts as newer.
+- Of two reports sent in the same second, the one from further along counts as newer. If
+  they're from the same place too, the first to arrive stays.
 - The new board ignores a report that's dated in the future, or that doesn't fit the bus's duty.
+  It never ignores one for the size of its delay.
 - Each report is complete, so one that leaves out an earlier skip or turn withdraws it. Those in a
   silent bus's last report still hold.
 - A silent bus leaves the board when its scheduled time goes by, even if it was last heard running

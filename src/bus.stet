@@ -8,16 +8,27 @@ import ./timetable { Duty, Time, minute }
 const silence_limit = 2 * minute
 
 pub type Bus { pub readonly duty: Duty, pub readonly newest: Report? = none }
+  claim @newest is not some(report) or report.is_possible(@duty)
 
 pub type Receipt = kept | outdated | from_the_future | impossible
 
 pub fn Bus.new(take duty: Duty) -> Bus { Bus { duty } }
 
+// Whether the report has to replace the one that's held. It has to be possible, not from the
+// future, and either sent later, or sent in the same second from further along.
+pub spec fn Bus.must_keep(self, report: Report, now: Int) -> Bool {
+  report.is_possible(@duty)
+    and report.sent <= now
+    and (@newest is not some(held) or (report.sent, report.next) > (held.sent, held.next))
+}
+
 // This is the only way that a Bus changes.
 pub fn Bus.receive(edit self, report: Report, now: Time) -> Receipt {
+  claim (result is :kept) == (old self).must_keep(report, now)
+
   // An older report never replaces a newer one, and a newer one that could be true is always kept.
   claim if old @newest is some(held) { @newest is some(kept) and kept.sent >= held.sent }
-  claim if report.sent <= now and report.fits(@duty) {
+  claim if report.sent <= now and report.is_possible(@duty) {
     @newest is some(kept) and kept.sent >= report.sent
   }
 

@@ -7,12 +7,24 @@ import ./timetable { Time, Timetable }
 pub type Fleet { pub readonly buses: List<Bus>, pub readonly stop_count: Size }
 
 pub fn Fleet.new(timetable: Timetable) -> Fleet {
+  claim result.stop_count == timetable.stops.size and result.buses.size == timetable.duties.size
+  claim every at, bus in result.buses { bus.duty == timetable.duties[at] and bus.newest is none }
+
   Fleet { buses: timetable.duties.map(duty => Bus.new(duty)), stop_count: timetable.stops.size }
 }
 
 pub fn Fleet.receive(edit self, report: Report, now: Time) -> Receipt {
-  claim @buses.size == (old @buses).size
+  claim @buses.size == (old @buses).size and @stop_count == old @stop_count
   claim every at, bus in @buses { at == report.bus or bus == (old @buses)[at] }
+
+  // The report is kept, whole, exactly when it has to be. Nothing else changes.
+  claim (result is :kept)
+    == ((old @buses).get(report.bus) is some(bus) and bus.must_keep(report, now))
+  claim every at, bus in old @buses {
+    @buses[at].duty == bus.duty
+      and @buses[at].newest
+        == if at == report.bus and result is :kept { report } else { bus.newest }
+  }
 
   // No bus's report is ever replaced by an older one.
   claim every at, bus in old @buses {
@@ -20,8 +32,27 @@ pub fn Fleet.receive(edit self, report: Report, now: Time) -> Receipt {
   }
 
   // A report that could be true is only passed over for one that's at least as new.
-  claim if @buses.get(report.bus) is some(bus) and report.sent <= now and report.fits(bus.duty) {
+  claim if @buses.get(report.bus) is some(bus)
+      and report.sent <= now
+      and report.is_possible(bus.duty) {
     bus.newest is some(kept) and kept.sent >= report.sent
+  }
+
+  // However late or early a bus says that it is, fresh word of where it is gets through.
+  claim if (old @buses).get(report.bus) is some(bus)
+      and report.sent == now
+      and (bus.newest is not some(held) or held.sent < now)
+      and report.next <= bus.duty.calls.size
+      and report.skips.is_empty()
+      and report.turn is none {
+    @buses[report.bus].newest == report
+  }
+
+  // Within one second, a report never brings a bus back to a stop that it had passed.
+  claim every at, bus in old @buses {
+    if bus.newest is some(held) and @buses[at].newest is some(kept) and kept.sent == held.sent {
+      kept.next >= held.next
+    }
   }
 
   if report.bus >= @buses.size { return :impossible }

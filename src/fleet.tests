@@ -1,6 +1,6 @@
 import ./helpers { village }
 import ./reports { Turn }
-import ./timetable { minute }
+import ./timetable { hour, minute }
 
 fn Fleet.newest(self) -> List<Report?> { @buses.map(bus => bus.newest) }
 
@@ -18,6 +18,22 @@ test "of two reports sent in the same second, the one from further along is kept
   first = each(1, 2)
   for next in [first, 3 - first] { _ = fleet.receive(Report { bus: 0, sent: 900, next }, 905) }
   expect fleet.buses[0].newest?.next == 2
+}
+
+test "of two reports from the same second and the same place, the first to arrive stays" {
+  var fleet = Fleet.new(village())
+  first = Report { bus: 0, sent: 900, next: 1, delay: each(0, 60) }
+  expect fleet.receive(first, 905) == :kept
+  expect fleet.receive(Report { ..first, delay: 30 }, 906) == :outdated
+  expect fleet.newest() == [first, none]
+}
+
+test "a report is kept however late or early it says that the bus is" {
+  var fleet = Fleet.new(village())
+  delay = each(-48 * hour, -hour - 1, hour + 1, 5 * hour, 48 * hour)
+  report = Report { bus: 0, sent: 700, next: each(0, 11, 12), delay }
+  expect fleet.receive(report, each(700, 48 * hour)) == :kept
+  expect fleet.newest() == [report, none]
 }
 
 test "a newer report can correct a wrong position" {

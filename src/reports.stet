@@ -28,8 +28,24 @@ pub fn Report.turns_back_by(self, call: Size) -> Bool {
 
 pub fn Report.resumes_at(self, call: Size) -> Bool { @turn is some(turn) and call == turn.resume }
 
+// Which reports have to be believed, written apart from `fits`, which it judges. A report may name
+// only calls that the duty has, and a turn has to join one trip to the next at the same stop, with
+// the bus on one side of it or the other. No delay is too long to be true.
+pub spec fn Report.is_possible(self, duty: Duty) -> Bool {
+  calls = duty.calls
+  @next <= calls.size
+    and (every skipped in @skips { skipped < calls.size })
+    and (@turn is not some(turn)
+      or (turn.last < turn.resume < calls.size
+        and calls[turn.resume].trip == calls[turn.last].trip + 1
+        and calls[turn.resume].stop == calls[turn.last].stop
+        and (@next <= turn.last or @next >= turn.resume)))
+}
+
 // Whether the report describes something that a bus on this duty could do.
 pub fn Report.fits(self, duty: Duty) -> Bool {
+  claim result == @is_possible(duty)
+
   calls = duty.calls
   if @next > calls.size or @skips.any(call => call >= calls.size) { return false }
   turn = @turn else return true
