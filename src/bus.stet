@@ -63,6 +63,8 @@ fn Bus.picks_up(self, call: Size) -> Bool {
 
 // A bus that will turn back early is only going as far as the turn.
 fn Bus.destination(self, call: Size) -> Size {
+  claim result == @goes_to(call)
+
   calls = @duty.calls
   if @newest?.turn is some(turn)
       and call < turn.last
@@ -81,6 +83,10 @@ fn Bus.times(self, now: Time) -> List<Int> {
 
   claim every at, time in result {
     if @is_silent(now) { time == @duty.calls[at].time } else { time >= now }
+  }
+
+  claim every at, time in result {
+    if not @has_passed_or_will_skip(at) { time == @expected_time(at, now) }
   }
 
   if @is_live(now) and @newest is some(report) { return forecast.times(@duty, report, now) }
@@ -107,17 +113,75 @@ pub spec fn Bus.is_still_coming(self, call: Int, now: Int) -> Bool {
     and (not @is_silent(now) or calls[call].time >= now)
 }
 
+pub spec fn Bus.expected_time(self, call: Int, now: Int) -> Int {
+  scheduled = @duty.calls.get(call)?.time else return now
+  if @newest is some(report) and not @is_silent(now) {
+    max(now, scheduled + forecast.lateness(@duty, report, call, now))
+  } else {
+    scheduled
+  }
+}
+
+// Where the bus will put down someone who boards at this call and stays on.
+pub spec fn Bus.goes_to(self, call: Int) -> Int {
+  boarded = @duty.calls.get(call) else return 0
+  if @newest?.turn is some(turn)
+      and @duty.calls.get(turn.last) is some(turning)
+      and turning.trip == boarded.trip
+      and turn.last > call {
+    turning.stop
+  } else {
+    boarded.destination
+  }
+}
+
 pub spec fn Bus.may_show(self, shown: Departure, now: Int) -> Bool {
   @is_still_coming(shown.call, now)
     and shown.stop == @duty.calls[shown.call].stop
+    and shown.destination == @goes_to(shown.call)
+    and shown.time == @expected_time(shown.call, now)
     and shown.time >= now
     and shown.is_live == not @is_silent(now)
     and (shown.is_live or shown.time == @duty.calls[shown.call].time)
 }
 
+// The harm of a lost delay, stated without the forecast's rule. A bus is at least as late as it
+// says at each call that it will make on this trip, and needs two minutes more to be on a later
+// trip.
+pub spec fn Bus.could_make(self, shown: Departure) -> Bool {
+  calls = @duty.calls
+  report = @newest else return true
+  if not shown.is_live or shown.call >= calls.size { return true }
+  every at in report.next..=shown.call {
+    if calls[at].trip == calls[report.next].trip and not report.cuts_out(at) {
+      layover = if calls[at].trip == calls[shown.call].trip { 0 } else { 120 }
+      shown.time >= calls[at].time + report.delay + layover
+    }
+  }
+}
+
+proof fn Bus.shows_what_it_could_make(self, shown: Departure, now: Int) {
+  require @may_show(shown, now)
+
+  claim @could_make(shown)
+
+  if shown.is_live and @newest is some(report) {
+    calls = @duty.calls
+    prove every at in report.next..=shown.call {
+      if calls[at].trip == calls[report.next].trip and not report.cuts_out(at) {
+        layover = if calls[at].trip == calls[shown.call].trip { 0 } else { 120 }
+        shown.time >= calls[at].time + report.delay + layover
+      }
+    } by {
+      forecast.delay_is_carried(@duty, report, at, shown.call, now)
+    }
+  }
+}
+
 // The departures that the bus has left to make, in order. `number` is its place in the timetable.
 pub fn Bus.departures(self, number: Size, now: Time) -> List<Departure> {
   claim every shown in result { shown.bus == number and @may_show(shown, now) }
+  claim every shown in result { @could_make(shown) } by { @shows_what_it_could_make(shown, now) }
   claim every call in 0..@duty.calls.size {
     if @is_still_coming(call, now) {
       any shown in result { shown.call == call }

@@ -72,6 +72,8 @@ fn Fleet.departures(self, now: Time) -> List<Departure> {
     shown.bus < @buses.size and @buses[shown.bus].may_show(shown, now)
   }
 
+  claim every shown in result { @buses[shown.bus].could_make(shown) }
+
   claim every one in result {
     every other in result { is_in_order(one, other) }
   }
@@ -91,11 +93,17 @@ fn Fleet.departures(self, now: Time) -> List<Departure> {
 pub fn Fleet.boards(self, now: Time) -> List<List<Departure>> {
   claim result.size == @stop_count
 
-  // No bus is shown where it has passed or will skip, and a silent one has its scheduled time.
+  // No bus is shown where it has passed or will skip. Each has its true destination, and the time
+  // that its report implies, or its scheduled time if it's silent.
   claim every stop, here in result {
     every shown in here {
       shown.stop == stop and shown.bus < @buses.size and @buses[shown.bus].may_show(shown, now)
     }
+  }
+
+  // No live bus is promised sooner than its delay allows, on this trip or a later one.
+  claim every here in result {
+    every shown in here { @buses[shown.bus].could_make(shown) }
   }
 
   // Across all the boards, a bus's times never run backward.

@@ -108,6 +108,12 @@ test "a late bus is listed behind one that will come first, and is late on its w
   expect fleet.lines(church, 20 * minute) == ["B Farm 23", "A Farm 25 live", "A Quay 47 live"]
 }
 
+test "a delay of hours reaches the board, less four minutes for each layover" {
+  fleet = fleet_after(Report { bus: 0, sent: hour, next: 1, delay: 3 * hour })
+  expect fleet.lines(church, hour) == ["B Farm 65", "A Farm 195 live", "A Quay 217 live"]
+  expect fleet.lines(school, hour + minute) == ["B Farm 70", "A Farm 200 live", "A Quay 212 live"]
+}
+
 test "a bus that passed early isn't shown, even after it goes silent" {
   fleet = fleet_after(Report { bus: 0, sent: 12 * minute, next: 2, delay: -3 * minute })
   expect fleet.lines(church, 13 * minute) == ["B Farm 23", "A Quay 41 live", "B Quay 49"]

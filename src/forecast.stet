@@ -1,6 +1,6 @@
 // Works out from one report when a bus will be at each of its calls.
 import ./reports { Report }
-import ./timetable { Duty, Time, minute }
+import ./timetable { Duty, Time, calls_are_in_order, minute }
 
 // The least time that a driver needs between ending one trip and starting the next.
 pub const turnaround = 2 * minute
@@ -10,6 +10,15 @@ pub const turnaround = 2 * minute
 pub fn times(duty: Duty, report: Report, now: Time) -> List<Int> {
   claim result.size == duty.calls.size
   claim every time in result { time >= now }
+
+  // Each call that the bus will make is as late as the report implies.
+  claim if report.is_possible(duty) {
+    every at in report.next..result.size {
+      if report.turn is not some(turn) or at <= turn.last or at >= turn.resume {
+        result[at] == max(now, duty.calls[at].time + lateness(duty, report, at, now))
+      }
+    }
+  }
 
   // Times never run backward, within a trip or from one trip to the next.
   claim every later in 0..result.size {
@@ -27,6 +36,21 @@ pub fn times(duty: Duty, report: Report, now: Time) -> List<Int> {
 
   var expected = List<Int>(), time: Int = now, delay: Int = report.delay
   for at, call in duty.calls {
+    invariant if report.is_possible(duty) {
+      last = if report.turn is some(turn) and turn.last < at <= turn.resume {
+        Int(turn.last)
+      } else {
+        at - 1
+      }
+
+      if at <= report.next {
+        time == now and delay == report.delay
+      } else {
+        delay == lateness(duty, report, last, now)
+          and time == max(now, duty.calls[last].time + delay)
+      }
+    }
+
     if at >= report.next and not report.cuts_out(at) {
       is_next = at == report.next
 
@@ -45,4 +69,66 @@ pub fn times(duty: Duty, report: Report, now: Time) -> List<Int> {
   }
 
   expected
+}
+
+// How far behind the timetable the bus will be at a call that it has yet to make. This judges
+// `times`, so it shares no helper or constant with it.
+pub spec fn lateness(duty: Duty, report: Report, call: Int, now: Int) -> Int {
+  decreases call
+
+  calls = duty.calls
+  if not (report.next <= call < calls.size) { return 0 }
+  before = if report.turn is some(turn) and turn.resume == call { Int(turn.last) } else { call - 1 }
+  if before >= call { return 0 }
+  is_starting = before < 0 or calls[before].trip != calls[call].trip
+
+  if call == report.next {
+    late = max(report.delay, report.sent - calls[call].time)
+    return if is_starting { max(late, 0) } else { late }
+  }
+
+  late_before = lateness(duty, report, before, now)
+  if not is_starting { return late_before }
+  max(max(now, calls[before].time + late_before) + 120 - calls[call].time, 0)
+}
+
+// A bus makes up none of its delay within the trip that it's on.
+proof fn delay_lasts_the_trip(duty: Duty, report: Report, call: Int, now: Int) {
+  require report.is_possible(duty), report.next <= call < duty.calls.size
+  require duty.calls[call].trip == duty.calls[report.next].trip
+
+  claim lateness(duty, report, call, now) == lateness(duty, report, report.next, now)
+
+  if call > report.next {
+    calls_are_in_order(duty, report.next, call - 1)
+    if report.turn is some(turn) and report.next <= turn.last {
+      calls_are_in_order(duty, report.next, turn.last)
+    }
+
+    delay_lasts_the_trip(duty, report, call - 1, now)
+  }
+}
+
+// A call on the bus's present trip holds up all that follow it.
+pub proof fn delay_is_carried(duty: Duty, report: Report, from: Int, call: Int, now: Int) {
+  require report.is_possible(duty), report.next <= from <= call < duty.calls.size
+  require duty.calls[from].trip == duty.calls[report.next].trip
+  require not report.cuts_out(from), not report.cuts_out(call)
+  decreases call
+
+  spec layover = if duty.calls[from].trip == duty.calls[call].trip { 0 } else { 120 }
+  claim duty.calls[call].time + lateness(duty, report, call, now)
+    >= duty.calls[from].time + report.delay + layover
+
+  if call == from {
+    delay_lasts_the_trip(duty, report, call, now)
+  } else {
+    before = if report.turn is some(turn) and turn.resume == call {
+      Int(turn.last)
+    } else {
+      call - 1
+    }
+
+    delay_is_carried(duty, report, from, before, now)
+  }
 }
