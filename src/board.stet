@@ -15,16 +15,31 @@ pub data Departure {
 // A board lists the soonest departure first. The old desk breaks ties in the same way.
 pub fn Departure.rank(self) -> (Int, Int, Int) { (@time, @bus, @call) }
 
+// Whether this is listed ahead of the given call of the given bus, at that time. It judges `rank`.
+pub spec fn Departure.is_ahead_of(self, time: Int, bus: Int, call: Int) -> Bool {
+  @time < time or (@time == time and (@bus < bus or (@bus == bus and @call < call)))
+}
+
+pub spec fn has_no_repeats(departures: [Departure]) -> Bool {
+  departures.all_distinct(departure => (departure.bus, departure.call))
+}
+
 // The stop's next few departures.
 pub fn at_stop(departures: [Departure], stop: Size) -> List<Departure> {
   claim result.size <= lines
   claim every shown in result { shown.stop == stop and departures.has(shown) }
   claim every at in 1..result.size { result[at - 1].time <= result[at].time }
+  claim if has_no_repeats(departures) {
+    every later, below in result {
+      every above in result[..later] { above.is_ahead_of(below.time, below.bus, below.call) }
+    }
+  }
 
-  // A departure is left off only if the board is full of others that are no later.
+  // A departure is left off only if the board is full of others that come before it.
   claim every departure in departures {
     if departure.stop == stop and not result.has(departure) {
-      result.size == lines and every shown in result { shown.time <= departure.time }
+      result.size == lines
+        and every shown in result { not departure.is_ahead_of(shown.time, shown.bus, shown.call) }
     }
   }
 

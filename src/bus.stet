@@ -188,6 +188,10 @@ pub fn Bus.departures(self, number: Size, now: Time) -> List<Departure> {
     }
   }
 
+  claim every later in 0..result.size {
+    every earlier in 0..later { result[earlier].call < result[later].call }
+  }
+
   claim every one in result {
     every other in result {
       if one.call <= other.call { one.time <= other.time }

@@ -5,6 +5,10 @@ import ./reports { Report }
 import ./timetable { Time, Timetable }
 
 pub type Fleet { pub readonly buses: List<Bus>, pub readonly stop_count: Size }
+  // Every call has a board to appear on.
+  claim every bus in @buses {
+    every call in bus.duty.calls { call.stop < @stop_count }
+  }
 
 pub fn Fleet.new(timetable: Timetable) -> Fleet {
   claim result.stop_count == timetable.stops.size and result.buses.size == timetable.duties.size
@@ -73,6 +77,7 @@ fn Fleet.departures(self, now: Time) -> List<Departure> {
   }
 
   claim every shown in result { @buses[shown.bus].could_make(shown) }
+  claim board.has_no_repeats(result)
 
   claim every one in result {
     every other in result { is_in_order(one, other) }
@@ -115,11 +120,24 @@ pub fn Fleet.boards(self, now: Time) -> List<List<Departure>> {
     }
   }
 
-  // A bus that's still coming is on its stop's board, unless that's full.
+  // A board has at most three lines, soonest first, and lists no departure twice.
+  claim every here in result {
+    here.size <= 3 and every later, below in here {
+      every above in here[..later] {
+        above.is_ahead_of(below.time, below.bus, below.call)
+          and (above.bus != below.bus or above.call != below.call)
+      }
+    }
+  }
+
+  // A bus that's still coming is on its stop's board, unless three that come before it fill that.
   claim every number, bus in @buses {
     every at, call in bus.duty.calls {
-      if bus.is_still_coming(at, now) and call.stop < result.size {
-        lists(result[call.stop], number, at) or result[call.stop].size == board.lines
+      if bus.is_still_coming(at, now) {
+        here = result[call.stop]
+        lists(here, number, at)
+          or (here.size == 3
+            and every shown in here { shown.is_ahead_of(bus.expected_time(at, now), number, at) })
       }
     }
   }

@@ -1,4 +1,4 @@
-import ./helpers { village }
+import ./helpers { shuttle, village }
 import ./reports { Turn }
 import ./timetable { hour, minute }
 
@@ -112,6 +112,16 @@ test "a delay of hours reaches the board, less four minutes for each layover" {
   fleet = fleet_after(Report { bus: 0, sent: hour, next: 1, delay: 3 * hour })
   expect fleet.lines(church, hour) == ["B Farm 65", "A Farm 195 live", "A Quay 217 live"]
   expect fleet.lines(school, hour + minute) == ["B Farm 70", "A Farm 200 live", "A Quay 212 live"]
+}
+
+test "of buses that are due in the same second, the timetable's first three are listed" {
+  duties = ["A", "B", "C", "D"].map(name => shuttle(name))
+  var fleet = Fleet.new(Timetable { ..village(), duties })
+  expect fleet.boards(0)[church].map(shown => shown.bus) == [0, 1, 2]
+
+  // One second is enough to take a place.
+  _ = fleet.receive(Report { bus: 3, sent: 11 * minute, next: 1, delay: -1 }, 11 * minute)
+  expect fleet.boards(11 * minute)[church].map(shown => shown.bus) == [3, 0, 1]
 }
 
 test "a bus that passed early isn't shown, even after it goes silent" {
