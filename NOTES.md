@@ -38,3 +38,7 @@
 - A bus isn't listed at the stop where its trip ends.
 - Once a bus is live, all its remaining trips are, on both boards.
 - Buses that are due in the same second are listed in the timetable's order.
+- A difference is put down to an older report only if the old desk would have been right about that
+  departure with the newest. Otherwise it gets the first that applies of: a skip, a turn, silence,
+  a carried delay, an early start, and a bus that's later than it says ("overdue bus"). No made-up
+  bus is that, so the totals leave out that row when it's empty.

@@ -62,7 +62,7 @@ fn Bus.picks_up(self, call: Size) -> Bool {
 }
 
 // A bus that will turn back early is only going as far as the turn.
-fn Bus.destination(self, call: Size) -> Size {
+pub fn Bus.destination(self, call: Size) -> Size {
   claim result == @goes_to(call)
 
   calls = @duty.calls
@@ -75,7 +75,7 @@ fn Bus.destination(self, call: Size) -> Size {
   calls[call].destination
 }
 
-fn Bus.times(self, now: Time) -> List<Int> {
+pub fn Bus.times(self, now: Time) -> List<Int> {
   claim result.size == @duty.calls.size
   claim every later in 0..result.size {
     every earlier in 0..later { result[earlier] <= result[later] }

@@ -1,18 +1,10 @@
 // Joins the moments at which one stop's two boards differ into stretches of time.
 import ./board { Departure }
+import ./cause { Cause }
 import ./timetable { Time, minute }
 
 // The boards are redrawn this often, in seconds, so each thing that they show lasts this long.
 pub const redraw = 15
-
-pub table Cause | title: Str {
-  silent        | "silent bus"
-  skipped_stop  | "skipped stop"
-  turned_early  | "early turnaround"
-  carried_delay | "carried delay"
-  early_start   | "early start"
-  older_report  | "older report"
-}
 
 // What the first disagreement between two boards is about.
 pub data Dispute { bus: Size, call: Size, cause: Cause }

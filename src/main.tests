@@ -39,9 +39,9 @@ test "the totals follow, and cover every stop" {
     skipped stop                   5   1h 08m 15s     23m 00s
     early turnaround              20   2h 38m 30s     28m 00s
     carried delay                 79  18h 22m 00s  1h 08m 30s
-    early start                  154  11h 25m 00s      7m 30s
-    older report                  53      18m 30s         45s
-    all causes                   364  41h 19m 15s  1h 08m 30s
+    early start                  151  11h 27m 15s      7m 30s
+    older report                  50      16m 15s         30s
+    all causes                   358  41h 19m 15s  1h 08m 30s
 
     Against what really happened             Old board  New board
     buses shown as Due that didn't come             62          0

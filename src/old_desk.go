@@ -27,9 +27,9 @@ func (d *Desk) Receive(report Report) {
 	d.old.Receive(report.Bus, desk.Report{Sent: report.Sent, Next: report.Next, Delay: report.Delay})
 }
 
-func (d *Desk) LastReportSent(bus Int) *Int {
+func (d *Desk) LastReport(bus Int) *Report {
 	if report, ok := d.old.LastReport(bus); ok {
-		return &report.Sent
+		return &Report{Bus: bus, Sent: report.Sent, Next: report.Next, Delay: report.Delay}
 	}
 	return nil
 }

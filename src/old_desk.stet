@@ -10,8 +10,8 @@ pub port OldDesk {
   Desk.timetable(self) readonly -> Timetable
   Desk.receive(edit self, report: Report)
 
-  // When the report that the desk holds for this bus was sent.
-  Desk.last_report_sent(self, bus: Size) readonly -> Time?
+  // The report that the desk holds for this bus. It keeps no skips and no turn.
+  Desk.last_report(self, bus: Size) readonly -> Report?
 
   // The board at each stop, by the old predictions.
   Desk.boards(self, now: Time) readonly -> List<List<Departure>>

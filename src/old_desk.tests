@@ -71,12 +71,12 @@ test "the old desk shows a bus at a stop that it will skip" {
 test "the old desk believes whichever report arrived last" {
   var desk = Desk.open()
   now = six + 7 * minute
-  expect desk.last_report_sent(0) is none
+  expect desk.last_report(0) is none
 
   desk.receive(Report { bus: 0, sent: now, next: 2 })
   expect desk.minutes_shown(call: 1, now) is none
 
   desk.receive(Report { bus: 0, sent: six, next: 1 })
   expect desk.minutes_shown(call: 1, now) == 7
-  expect desk.last_report_sent(0) == six
+  expect desk.last_report(0) == Report { bus: 0, sent: six, next: 1 }
 }

@@ -1,7 +1,8 @@
 // Words the differences for a reader.
 import unicode
 import ./board { Departure }
-import ./differences { Cause, Difference, History }
+import ./cause { Cause }
+import ./differences { Difference, History }
 import ./made_up_day { Day }
 import ./score { Score }
 import ./sign
@@ -30,6 +31,7 @@ table explanation(cause: Cause) -> Str {
   :turned_early  => "was turning back early"
   :carried_delay => "was still late from an earlier trip"
   :early_start   => "was early, and had to wait to start"
+  :overdue       => "was later than it said"
   :older_report  => "had an old report arrive late"
 }
 
@@ -97,7 +99,11 @@ pub fn causes(histories: [History]) -> Text {
   found = histories.flat_map(history => history.differences)
   var rows: List<List<Text>> = [["Cause, at all stops", "Differences", "In all", "Longest"]]
   for cause in Cause.all {
-    rows.push(totals_row(cause.title, found.filter(one => one.dispute.cause == cause)))
+    of_cause = found.filter(one => one.dispute.cause == cause)
+
+    // A made-up bus never understates its delay, so this row would be empty every day.
+    if cause is :overdue and of_cause.is_empty() { continue }
+    rows.push(totals_row(cause.title, of_cause))
   }
 
   rows.push(totals_row("all causes", found))

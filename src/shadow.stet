@@ -1,7 +1,7 @@
 // Runs the old desk and the new predictions side by side, on the same reports.
 import ./board { Departure }
-import ./bus { Bus }
-import ./differences { Cause, Dispute, History, Snapshot, redraw }
+import ./cause
+import ./differences { Dispute, History, Snapshot, redraw }
 import ./fleet { Fleet }
 import ./made_up_day { Day, Delivery }
 import ./old_desk { Desk }
@@ -53,24 +53,12 @@ fn Shadow.compare(edit self, boards: Boards, now: Time) {
   for stop, new_board in boards.by_new {
     old_board = boards.by_old[stop]
     Departure { bus, call, .. } = sign.disputed(@town, old_board, new_board, now) else continue
-    why = cause(@fleet.buses[bus], call, @desk.last_report_sent(bus), now)
+    why = cause.find(@fleet.buses[bus], call, @desk.last_report(bus), now)
+      else panic("the two sides differ in a way that has no known cause")
+
     @histories[stop].record(
       Dispute { bus, call, cause: why },
       Snapshot { at: now, old_board, new_board },
     )
   }
-}
-
-// Why the two sides disagree about this call. If there are several reasons, the first one is given.
-fn cause(bus: Bus, call: Size, desk_report_sent: Time?, now: Time) -> Cause {
-  report = bus.newest else panic("both sides show a bus that hasn't reported by its timetable")
-  calls = bus.duty.calls
-  if call >= report.next {
-    if report.skips.has(call) { return :skipped_stop }
-    if report.turn is some(turn) and call < turn.resume { return :turned_early }
-  }
-
-  if not bus.is_live(now) { return :silent }
-  if call >= report.next and calls[call].trip > calls[report.next].trip { return :carried_delay }
-  if desk_report_sent != report.sent { :older_report } else { :early_start }
 }

@@ -1,3 +1,4 @@
+import ./cause { Cause }
 import ./made_up_day
 import ./reports { Report, Turn }
 import ./timetable { hour, minute }
@@ -67,6 +68,35 @@ test "a delay that the layover can't absorb is disputed on the next trip" {
 test "a bus that has turned round early is disputed while it waits" {
   early = Report { ..leaving_harbor, next: 5, delay: -2 * minute }
   expect found(hospital, until: 27, repeated(22, 27, early)) == [(:early_start, 5, 1320, 300)]
+}
+
+test "an old report isn't blamed if the newest would have misled the desk as much" {
+  waiting = repeated(22, 27, Report { ..leaving_harbor, next: 5, delay: -2 * minute })
+  late = Delivery { arrives: six + 24 * minute + 10, report: waiting[0].report }
+  expect found(hospital, until: 27, waiting[..5] + [late] + waiting[5..])
+    == [(:early_start, 5, 1320, 300)]
+}
+
+test "silence isn't blamed if the newest report had already taken the bus off the board" {
+  passed = on_time(Report { bus: 0, sent: six + 6 * minute, next: 2 })
+  late = Delivery { arrives: six + 6 * minute + 10, report: leaving_harbor }
+  expect found(fish_market, until: 12, [passed, late]) == [(:older_report, 1, 375, 345)]
+}
+
+test "a report from the same second, but further back, is blamed as the older" {
+  passed = Report { bus: 0, sent: six + 6 * minute, next: 2 }
+  deliveries = [on_time(passed), on_time(Report { ..passed, next: 1 })]
+  expect found(fish_market, until: 7, deliveries) == [(:older_report, 1, 360, 60)]
+}
+
+test "a bus that's later than it says isn't taken for an early one" {
+  stuck = on_time(Report { ..leaving_harbor, sent: six + 9 * minute })
+  expect found(station, until: 10, [stuck]) == [(:overdue, 3, 540, 60)]
+}
+
+test "a turn isn't blamed for what happens on an earlier trip" {
+  turning = Report { ..leaving_harbor, turn: Turn { last: 8, resume: 11 } }
+  expect found(fish_market, until: 3, [on_time(turning)]).last() == (:silent, 1, 135, 45)
 }
 
 test "a bus that will turn back is disputed at the turn and beyond it" {
