@@ -1,21 +1,90 @@
 // Finds why the old desk and the new predictions disagree about one departure.
 import ./bus { Bus }
+import ./forecast
 import ./reports { Report }
-import ./timetable { Time }
+import ./timetable { Time, calls_are_in_order }
 
-pub table Cause | title: Str {
-  silent        | "silent bus"
-  skipped_stop  | "skipped stop"
-  turned_early  | "early turnaround"
-  carried_delay | "carried delay"
-  early_start   | "early start"
-  overdue       | "overdue bus"
-  older_report  | "older report"
+// If several causes apply, the one with the lowest precedence is given.
+pub table Cause | title: Str         | precedence: Int {
+  silent        | "silent bus"       | 3
+  skipped_stop  | "skipped stop"     | 1
+  turned_early  | "early turnaround" | 2
+  carried_delay | "carried delay"    | 4
+  early_start   | "early start"      | 5
+  overdue       | "overdue bus"      | 6
+  older_report  | "older report"     | 7
+}
+
+// Whether the old desk, holding this report, would treat the call just as the new board does. That
+// desk/ follows this rule is only tested.
+spec fn desk_agrees(bus: Bus, held: Report, call: Int, now: Int) -> Bool {
+  calls = bus.duty.calls
+  if not (held.next <= call < calls.size) { return not bus.is_still_coming(call, now) }
+  delay = if calls[call].trip == calls[held.next].trip { Int(held.delay) } else { 0 }
+  bus.is_still_coming(call, now)
+    and not bus.is_silent(now)
+    and bus.goes_to(call) == calls[call].destination
+    and bus.expected_time(call, now) == max(now, calls[call].time + delay)
+}
+
+// Whether what the printout says for this cause is true of the bus, by its newest report.
+spec fn Cause.is_true_of(self, bus: Bus, call: Int, at_desk: Report?, now: Int) -> Bool {
+  calls = bus.duty.calls
+  report = bus.newest else return false
+  if self is :older_report {
+    return at_desk is some(held) and not says_the_same(held, report)
+  }
+
+  if not (report.next <= call < calls.size) { return false }
+
+  next = calls[report.next]
+  is_this_trip = calls[call].trip == next.trip
+  time = bus.expected_time(call, now)
+  is_put_back = is_this_trip and time > max(now, calls[call].time + report.delay)
+  match self {
+    :skipped_stop => any skipped in report.skips { skipped == call }
+    :turned_early => report.turn is some(turn)
+      and (turn.last <= call < turn.resume or bus.goes_to(call) != calls[call].destination)
+    :silent => bus.is_silent(now)
+    :carried_delay => not is_this_trip and time > max(now, calls[call].time)
+    :early_start => is_put_back
+      and time == max(now, calls[call].time)
+      and report.sent <= next.time
+      and (report.next == 0
+        or calls[report.next - 1].trip != next.trip
+        or report.turn?.resume == report.next)
+    :overdue => is_put_back and report.sent > next.time + report.delay
+    :older_report => false
+  }
+}
+
+// The old desk keeps nothing else of a report.
+spec fn says_the_same(one: Report, other: Report) -> Bool {
+  one.sent == other.sent and one.next == other.next and one.delay == other.delay
 }
 
 // `at_desk` is the report that the old desk holds. Gives none if the two sides ought to agree.
 pub fn find(bus: Bus, call: Size, at_desk: Report?, now: Time) -> Cause? {
-  require call < bus.duty.calls.size
+  require call < bus.duty.calls.size, not bus.duty.ends_trip(call)
+
+  // The cause is true, and is the first of those that are.
+  claim if result is some(cause) { cause.is_true_of(bus, call, at_desk, now) }
+  claim every other: Cause {
+    if other.is_true_of(bus, call, at_desk, now) {
+      result is some(cause) and cause.precedence <= other.precedence
+    }
+  }
+
+  // An older report gets the blame only if the newest would have put the desk right, and a new rule
+  // only if it wouldn't have.
+  claim if bus.newest is some(newest) and result is some(cause) {
+    (cause is :older_report) == desk_agrees(bus, newest, call, now)
+  }
+
+  // No difference is left without a cause.
+  claim if result is none and bus.newest is not none and at_desk is some(held) {
+    desk_agrees(bus, held, call, now)
+  }
 
   newest = try bus.newest
   if new_rule(bus, newest, call, now) is some(cause) { return cause }
@@ -28,6 +97,8 @@ pub fn find(bus: Bus, call: Size, at_desk: Report?, now: Time) -> Cause? {
 // The rule that would set the two sides apart even if both had the newest report. If there are
 // several, the first one is given.
 fn new_rule(bus: Bus, report: Report, call: Size, now: Time) -> Cause? {
+  proved require bus.newest == report
+
   calls = bus.duty.calls
   if call < report.next { return none }
   if report.skips.has(call) { return :skipped_stop }
@@ -39,10 +110,13 @@ fn new_rule(bus: Bus, report: Report, call: Size, now: Time) -> Cause? {
 
   time = bus.times(now)[call]
   next = calls[report.next]
+  proof calls_are_in_order(bus.duty, report.next, call)
   if calls[call].trip > next.trip {
+    proof forecast.later_trips_are_never_early(bus.duty, report, call, now)
     return if time > max(now, calls[call].time) { :carried_delay } else { none }
   }
 
+  proof forecast.delay_lasts_the_trip(bus.duty, report, call, now)
   if time == max(now, calls[call].time + report.delay) { return none }
   is_starting = bus.duty.starts_trip(report.next) or report.resumes_at(report.next)
   if is_starting and report.delay < 0 and report.sent <= next.time { return :early_start }

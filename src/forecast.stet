@@ -93,7 +93,7 @@ pub spec fn lateness(duty: Duty, report: Report, call: Int, now: Int) -> Int {
 }
 
 // A bus makes up none of its delay within the trip that it's on.
-proof fn delay_lasts_the_trip(duty: Duty, report: Report, call: Int, now: Int) {
+pub proof fn delay_lasts_the_trip(duty: Duty, report: Report, call: Int, now: Int) {
   require report.is_possible(duty), report.next <= call < duty.calls.size
   require duty.calls[call].trip == duty.calls[report.next].trip
 
@@ -130,5 +130,16 @@ pub proof fn delay_is_carried(duty: Duty, report: Report, from: Int, call: Int, 
     }
 
     delay_is_carried(duty, report, from, before, now)
+  }
+}
+
+pub proof fn later_trips_are_never_early(duty: Duty, report: Report, call: Int, now: Int) {
+  require report.is_possible(duty), report.next <= call < duty.calls.size
+  require duty.calls[call].trip != duty.calls[report.next].trip
+
+  claim lateness(duty, report, call, now) >= 0
+
+  if duty.calls[call - 1].trip == duty.calls[call].trip {
+    later_trips_are_never_early(duty, report, call - 1, now)
   }
 }

@@ -1,0 +1,151 @@
+// The claims in cause.stet take the old desk's rule on trust. These tests use the Go desk itself.
+import ./board { Departure }
+import ./differences { Dispute, redraw }
+import ./made_up_day { Day, Delivery }
+import ./old_desk { Desk }
+import ./reports { Turn }
+import ./shadow { Shadow }
+import ./timetable { Call, hour, minute }
+
+// A stop at one redraw. `by_informed` is from a second old desk, which gets no overtaken report.
+data Seen {
+  now: Time,
+  by_old: List<Departure>,
+  by_new: List<Departure>,
+  by_informed: List<Departure>,
+  newest: List<Report?>,
+}
+
+// Plays the day, and gives each dispute with what was seen, once for each redraw that it lasted.
+fn disputes(edit shadow: Shadow, day: Day) -> List<(Dispute, Seen)> {
+  var informed = Desk.open(), newest = List<Report?>(), delivered = 0
+  newest.grow_to(shadow.town.duties.size, none)
+  var seen = Map<(Int, Int), Seen>()
+  shadow.play(day, (now, boards) => {
+    while day.deliveries.get(delivered) is some(delivery) and delivery.arrives <= now {
+      report = delivery.report
+      if newest[report.bus] is not some(held)
+          or (report.sent, report.next) > (held.sent, held.next) {
+        newest[report.bus] = report
+        informed.receive(report)
+      }
+
+      delivered += 1
+    }
+
+    for stop, by_informed in informed.boards(now) {
+      by_old = boards.by_old[stop]
+      by_new = boards.by_new[stop]
+      if by_old != by_new {
+        seen[(stop, now)] = Seen { now, by_old, by_new, by_informed, newest }
+      }
+    }
+  })
+
+  var found = List<(Dispute, Seen)>()
+  for stop, history in shadow.histories {
+    for difference in history.differences {
+      for now in difference.from..difference.until by redraw {
+        found.push(
+          (difference.dispute, seen.get((stop, now)) else panic("the boards were the same"))
+        )
+      }
+    }
+  }
+
+  found
+}
+
+fn listed(board: [Departure], dispute: Dispute) -> Departure? {
+  board.first_where(shown => shown.bus == dispute.bus and shown.call == dispute.call)
+}
+
+// An older report is blamed if the newest would have put the desk right, and not otherwise.
+fn expect_fair_blame(dispute: Dispute, seen: Seen) {
+  by_new = listed(seen.by_new, dispute)
+  by_informed = listed(seen.by_informed, dispute)
+  expect listed(seen.by_old, dispute) != by_new
+  if dispute.cause is :older_report { expect seen.by_informed != seen.by_old }
+
+  // A departure that's missing from either board may only have been pushed off it.
+  if by_informed is not none and by_new is not none {
+    expect (by_informed == by_new) == (dispute.cause is :older_report)
+  }
+}
+
+test "all day, each cause is true of what the bus really did" {
+  set_time_limit(120s)
+  var shadow = Shadow.new(), causes = Set<Cause>()
+  day = made_up_day.make(shadow.town, each(1, 56))
+  for (dispute, seen) in disputes(edit shadow, day) {
+    expect_fair_blame(dispute, seen)
+    causes.add(dispute.cause)
+
+    calls = shadow.town.duties[dispute.bus].calls
+    Call { trip, time, .. } = calls[dispute.call]
+    driven = day.journeys[dispute.bus]
+    newest = seen.newest[dispute.bus] else panic("a disputed bus has reported")
+    by_old = listed(seen.by_old, dispute)
+    by_new = listed(seen.by_new, dispute)
+
+    // A trip has five calls, and a bus that turns back does so at the fourth.
+    turning_call = trip * 5 + 3
+    match dispute.cause {
+      :skipped_stop => expect driven.left(dispute.call) is none and newest.turn is none
+      :turned_early => expect newest.turn is not none
+        and (driven.left(dispute.call) is none or driven.left(turning_call) is none)
+      :silent => expect seen.now - newest.sent > 2 * minute and dispute.call >= newest.next
+      :carried_delay => {
+        expect calls[newest.next].trip < trip and newest.delay > 0
+        expect by_new is not some(shown) or (shown.is_live and shown.time > time)
+      }
+      :early_start => {
+        expect driven.left(newest.next) == calls[newest.next].time
+        expect by_old is some(shown) and shown.time < time
+      }
+      :overdue | :older_report => {}
+    }
+  }
+
+  expect causes == Set.of(Cause.all.filter(cause => cause is not :overdue))
+}
+
+// Two buses on their first three trips, which say things that no made-up bus would.
+type Tick = Int where 0 <= it <= 8
+type Position = Int where 0 <= it <= 14
+type HalfMinutesLate = Int where -10 <= it <= 60
+type TurningCall = Int where 0 <= it <= 9
+type Start = Int where 0 <= it <= 70
+
+data Said {
+  is_second_bus: Bool,
+  sent: Tick,
+  lag: Tick,
+  next: Position,
+  late: HalfMinutesLate,
+  skip: Position?,
+  turn: TurningCall?,
+}
+
+fn Said.delivery(self, opens: Time) -> Delivery {
+  turn = @turn.map(last => Turn { last, resume: last / 5 * 10 + 9 - last })
+  report = Report {
+    bus: if @is_second_bus { 1 } else { 0 },
+    sent: opens + @sent * 30,
+    next: if turn is some(cut) and cut.last < @next < cut.resume { cut.resume } else { @next },
+    delay: @late * 30,
+    skips: if @skip is some(call) { [call] } else { [] },
+    turn,
+  }
+
+  Delivery { arrives: report.sent + @lag * 30, report }
+}
+
+test "whatever the buses say, each difference has a cause" (said: List<Said>, start: Start) {
+  set_time_limit(120s)
+  opens: Time = 6 * hour + start * minute
+  deliveries = said.map(one => one.delivery(opens)).sorted_by(delivery => delivery.arrives)
+  var shadow = Shadow.new()
+  day = Day { opens, closes: opens + 9 * minute, journeys: [], deliveries }
+  for (dispute, seen) in disputes(edit shadow, day) { expect_fair_blame(dispute, seen) }
+}
