@@ -11,6 +11,11 @@ pub data Line { route: Text, destination: Text, when: When }
 // A countdown is the difference between two clock minutes, so both signs tick at the same moment.
 pub fn when(departure: Departure, now: Time) -> When {
   claim (result is :scheduled(_)) == not departure.is_live
+  claim match result {
+    :due => departure.time / 60 == now / 60
+    :minutes_away(count) => count != 0 and now / 60 + count == departure.time / 60
+    :scheduled(at) => at == departure.time / 60
+  }
 
   if not departure.is_live { return :scheduled(departure.time / minute) }
   away = departure.time / minute - now / minute

@@ -1,0 +1,147 @@
+// Works out a day's printed figures another way, and compares them with what the command prints.
+import system { FakeEnv, FakeLog, FakeStdout }
+import ./board { Departure }
+import ./journey { Journey }
+import ./made_up_day { Day }
+import ./main
+import ./shadow { Shadow }
+import ./timetable { Timetable }
+
+with Env = FakeEnv.new(), Log = FakeLog.new(), Stdout, Console = FakeStdout.new()
+
+type Pickups = Map<(Int, Int), Int>  // When each bus left each call at which someone could board.
+
+// Follows each bus second by second, without asking Journey.left, which the totals rely on.
+fn pickups(town: Timetable, journeys: [Journey]) -> Pickups {
+  var found = Pickups()
+  for bus, driven in journeys {
+    var before = driven.report(driven.start())
+    for now in driven.start()..=driven.end() {
+      after = driven.report(now)
+      if after.next == before.next { continue }
+      call = town.duties[bus].calls[before.next]
+      is_ending = call.stop == call.destination or before.turn?.last == before.next
+      if not is_ending and not before.skips.has(before.next) { found[(bus, before.next)] = now }
+      before = after
+    }
+  }
+
+  found
+}
+
+// One side's false promises, and the departures that were on its board as they left.
+data Marks { promises: List<(Int, Int)> = [], announced: Set<(Int, Int)> = Set() }
+
+fn Marks.add(edit self, boards: [List<Departure>], left: Pickups, now: Int) {
+  for shown in boards.flat_map(board => board) {
+    key: (Int, Int) = (shown.bus, shown.call)
+    came = left.get(key) is some(time) and now - 120 <= time <= now + 120
+    if shown.is_live and shown.time - shown.time % 60 <= now and not came { @promises.push(key) }
+    if left.get(key) is some(time) and (time - 1) / 15 * 15 == now { @announced.add(key) }
+  }
+}
+
+fn reading(town: Timetable, board: [Departure]) -> List<(Text, Int, Int, Bool)> {
+  board.map(
+    shown => (
+      copy town.duties[shown.bus].route,
+      Int(shown.destination),
+      shown.time / 60,
+      shown.is_live,
+    )
+  )
+}
+
+// The figures in the printed row that has this title. A length is in seconds, and "-" is left out.
+fn row(lines: [Text], title: Str) -> List<Int> {
+  line = lines.first_where(one => one.starts_with(title)) else panic("there's no such row")
+  cells = line[title.size..].split_text("  ").map(cell => cell.trim())
+  cells.filter(cell => cell != "" and cell != "-").map(cell => figure(cell))
+}
+
+fn figure(cell: Str) -> Int {
+  cell.words().list().sum(word => {
+    unit = if word.ends_with("h") { 3600 } else if word.ends_with("m") { 60 } else { 1 }
+    unit * (word.trim_chars(ascii_set("hms")).to_int() else panic("that isn't a figure"))
+  })
+}
+
+// Reads 07:42 or 07:42:15.
+fn seconds_of_day(clock: Str) -> Int {
+  parts = clock.split(':').map(part => part.to_int() else panic("that isn't a time"))
+  parts[0] * 3600 + parts[1] * 60 + (parts.get(2) else 0)
+}
+
+fn between(line: Str, from: Str, until: Str) -> Text {
+  (_, some(rest)) = line.cut_text(from) else panic("a line isn't worded as expected")
+  rest.cut_text(until).0
+}
+
+const wordings: List<(Text, Text)> = [
+  ("silent bus", "had gone silent"),
+  ("skipped stop", "was going to skip this stop"),
+  ("early turnaround", "was turning back early"),
+  ("carried delay", "was still late from an earlier trip"),
+  ("early start", "was early, and had to wait to start"),
+  ("older report", "had an old report arrive late"),
+  ("all causes", ""),
+]
+
+test "the printed figures agree with a second count of the day" {
+  set_time_limit(120s)
+  seed = each(2, 56, -7)
+  Env.arguments = ["--seed", "{seed}"]
+  expect main.main() == 0
+  lines = Stdout.out.lines().map(line => line.utf8_lossy())
+
+  var shadow = Shadow.new(), by_old = Marks {}, by_new = Marks {}, differing = 0
+  town = copy shadow.town
+  day = made_up_day.make(town, seed)
+  left = pickups(town, day.journeys)
+  shadow.play(day, (now, boards) => {
+    by_old.add(boards.by_old, left, now)
+    by_new.add(boards.by_new, left, now)
+    for stop, board in boards.by_old {
+      if reading(town, board) != reading(town, boards.by_new[stop]) { differing += 1 }
+    }
+  })
+
+  sides = [by_old, by_new]
+  expect row(lines, "buses shown as Due that didn't come")
+    == sides.map(side => Set.of(side.promises).size)
+  expect row(lines, "time that they were shown so") == sides.map(side => 15 * side.promises.size)
+  expect row(lines, "buses that left while not on the board")
+    == sides.map(side => left.size - side.announced.size)
+  expect row(lines, "all causes")[1] == 15 * differing
+
+  // Each difference has the right length and outcome, and is counted in the row for its cause.
+  var printed = List<(Text, Int)>()
+  for at, heading in lines {
+    if not heading.contains(", for ") { continue }
+    seconds = figure(between(heading, ", for ", "\n"))
+    expect seconds
+      == seconds_of_day(between(heading, " to ", ",")) - seconds_of_day(between(heading, ", ", " "))
+
+    account = lines[at + 1]
+    bus = town.duties.find_where(duty => duty.bus == between(account, "Bus ", ","))
+      else panic("there's no such bus")
+    scheduled = seconds_of_day(between(account, "scheduled for ", ","))
+    call = town.duties[bus].calls.find_where(call => call.time == scheduled)
+      else panic("there's no such call")
+    expect heading.starts_with("{town.stops[town.duties[bus].calls[call].stop]}, ")
+    match left.get((bus, call)) {
+      some(time) =>
+        expect seconds_of_day(between(account, "It really left at ", ".")) == time - time % 60
+      none => expect account.ends_with("It never picked up here.")
+    }
+
+    printed.push((account, seconds))
+  }
+
+  for (title, wording) in wordings {
+    lengths = printed.filter(one => one.0.contains(wording)).map(one => one.1)
+    var expected: List<Int> = [lengths.size, lengths.sum()]
+    if lengths.max() is some(longest) { expected.push(longest) }
+    expect row(lines, title) == expected
+  }
+}
