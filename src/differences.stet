@@ -40,11 +40,19 @@ pub type History { pub readonly differences: List<Difference> = [] }
   claim every one in @differences { one.from < one.until }
   claim every at in 1..@differences.size { @differences[at - 1].until <= @differences[at].from }
 
+pub spec fn History.covers(self, moment: Int) -> Bool {
+  any one in @differences { one.from <= moment < one.until }
+}
+
 spec fn total_seconds(differences: [Difference]) -> Int {
   differences.sum(one => one.until - one.from)
 }
 
-pub fn History.new() -> History { History {} }
+pub fn History.new() -> History {
+  claim result.differences.is_empty()
+
+  History {}
+}
 
 // Records a redraw at which the boards differed. A difference goes on while its dispute is the
 // same.
@@ -52,6 +60,10 @@ pub fn History.record(edit self, dispute: Dispute, take seen: Snapshot) {
   require @differences.last() is not some(last) or last.until <= seen.at
 
   claim total_seconds(@differences) == total_seconds(old @differences) + redraw
+  claim every moment: Int {
+    @covers(moment) == ((old self).covers(moment) or old seen.at <= moment < old seen.at + 15)
+  }
+
   claim @differences.last() is some(last)
     and last.dispute == dispute
     and last.from <= old seen.at

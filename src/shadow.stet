@@ -50,6 +50,19 @@ fn Shadow.deliver(edit self, delivery: Delivery) {
 }
 
 fn Shadow.compare(edit self, boards: Boards, now: Time) {
+  // Each stop's history gains the 15 seconds of this redraw if its boards look different, and no
+  // other moment.
+  claim @histories.size == (old @histories).size
+  claim every stop, new_board in boards.by_new {
+    if stop < @histories.size and stop < boards.by_old.size {
+      is_different = not sign.look_alike(@town, boards.by_old[stop], new_board)
+      every moment: Int {
+        @histories[stop].covers(moment)
+          == ((old @histories)[stop].covers(moment) or (is_different and now <= moment < now + 15))
+      }
+    }
+  }
+
   for stop, new_board in boards.by_new {
     old_board = boards.by_old[stop]
     Departure { bus, call, .. } = sign.disputed(@town, old_board, new_board, now) else continue

@@ -34,9 +34,22 @@ pub fn lines(town: Timetable, board: [Departure], now: Time) -> List<Line> {
   board.map(departure => line(town, departure, now))
 }
 
+// Whether a passenger could tell two boards apart. It's written without `lines`, which it judges.
+pub spec fn look_alike(town: Timetable, first: [Departure], second: [Departure]) -> Bool {
+  first.size == second.size and every at, one in first {
+    other = second[at]
+    town.duties.get(one.bus)?.route == town.duties.get(other.bus)?.route
+      and town.stops.get(one.destination) == town.stops.get(other.destination)
+      and one.is_live == other.is_live
+      and one.time / 60 == other.time / 60
+  }
+}
+
 // The departure that's behind the first disagreement, or none if the boards read the same.
 pub fn disputed(town: Timetable, first: [Departure], second: [Departure], now: Time) -> Departure? {
   claim (result is none) == (lines(town, first, now) == lines(town, second, now))
+  claim (result is none) == look_alike(town, first, second)
+  claim if result is some(departure) { first.has(departure) or second.has(departure) }
 
   if lines(town, first, now) == lines(town, second, now) { return none }
 
