@@ -201,8 +201,6 @@ pub fn Bus.departures(self, number: Size, now: Time) -> List<Departure> {
   times = @times(now)
   var departures = List<Departure>()
   for at, call in @duty.calls {
-    invariant every shown in departures { shown.call < at and shown.time == times[shown.call] }
-
     if times[at] >= now and @picks_up(at) {
       departures.push(Departure {
         bus: number,

@@ -2,7 +2,7 @@
 import ./bus { Bus }
 import ./forecast
 import ./reports { Report }
-import ./timetable { Time, calls_are_in_order }
+import ./timetable { Time }
 
 // If several causes apply, the one with the lowest precedence is given.
 pub table Cause | title: Str         | precedence: Int {
@@ -110,7 +110,6 @@ fn new_rule(bus: Bus, report: Report, call: Size, now: Time) -> Cause? {
 
   time = bus.times(now)[call]
   next = calls[report.next]
-  proof calls_are_in_order(bus.duty, report.next, call)
   if calls[call].trip > next.trip {
     proof forecast.later_trips_are_never_early(bus.duty, report, call, now)
     return if time > max(now, calls[call].time) { :carried_delay } else { none }

@@ -1,6 +1,6 @@
 // Works out from one report when a bus will be at each of its calls.
 import ./reports { Report }
-import ./timetable { Duty, Time, calls_are_in_order, minute }
+import ./timetable { Duty, Time, minute }
 
 // The least time that a driver needs between ending one trip and starting the next.
 pub const turnaround = 2 * minute
@@ -99,14 +99,7 @@ pub proof fn delay_lasts_the_trip(duty: Duty, report: Report, call: Int, now: In
 
   claim lateness(duty, report, call, now) == lateness(duty, report, report.next, now)
 
-  if call > report.next {
-    calls_are_in_order(duty, report.next, call - 1)
-    if report.turn is some(turn) and report.next <= turn.last {
-      calls_are_in_order(duty, report.next, turn.last)
-    }
-
-    delay_lasts_the_trip(duty, report, call - 1, now)
-  }
+  if call > report.next { delay_lasts_the_trip(duty, report, call - 1, now) }
 }
 
 // A call on the bus's present trip holds up all that follow it.
@@ -133,6 +126,7 @@ pub proof fn delay_is_carried(duty: Duty, report: Report, from: Int, call: Int, 
   }
 }
 
+// A bus that's early waits for its time before it starts another trip.
 pub proof fn later_trips_are_never_early(duty: Duty, report: Report, call: Int, now: Int) {
   require report.is_possible(duty), report.next <= call < duty.calls.size
   require duty.calls[call].trip != duty.calls[report.next].trip

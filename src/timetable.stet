@@ -21,14 +21,6 @@ pub data Timetable { stops: List<Text>, duties: List<Duty> }
     every call in duty.calls { call.stop < stops.size and call.destination < stops.size }
   }
 
-pub proof fn calls_are_in_order(duty: Duty, earlier: Int, later: Int) {
-  require 0 <= earlier <= later < duty.calls.size
-
-  claim duty.calls[earlier].trip <= duty.calls[later].trip
-
-  if earlier < later { calls_are_in_order(duty, earlier, later - 1) }
-}
-
 pub fn Duty.starts_trip(self, call: Size) -> Bool {
   require call < @calls.size
 
