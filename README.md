@@ -46,24 +46,50 @@ there within two minutes either side. The totals always cover the whole town.
 It exits with 0 however many differences it finds, 2 for a wrong option, and 1 if output was lost.
 
 ## What's proved
-Of the new boards, for any timetable that's in order, and any reports:
+Of the reports, for any timetable that's in order:
+- A report is kept, whole, exactly when it fits its bus's duty, isn't from the future, and is newer
+  than the one that's held. The size of its delay never matters, and it changes no other bus.
+- A report never replaces one that was sent later. Of two from the same second, the one from further
+  along wins, and if they're from the same place, the first stays.
+
+Of the new boards, for any reports:
 - A bus is never shown at a stop that its newest report says it has passed or will skip, including
-  those beyond an early turnaround.
+  those beyond an early turnaround. One that will turn back has the turning stop as its destination.
+- A live time is exactly what the newest report implies. The bus is as late as it says, or as it
+  already was, for the rest of its trip, and starts no trip early. It starts each later trip on time,
+  or two minutes after it ends the one before, whichever is later, and keeps that delay to the end.
+- No live bus is promised sooner than its reported delay allows, on this trip or a later one.
 - Across all the boards at one moment, a bus's times never run backward, and none is in the past.
-- A report never replaces one that was sent later.
-- A bus whose newest report is over two minutes old is never live, and has its scheduled time.
-- A bus that's still coming is on its stop's board, unless the board is full, or the bus is silent
-  and its scheduled time has gone by.
+- A bus is live exactly when its newest report is at most two minutes old. Otherwise it has its
+  scheduled time.
+- A bus that's still coming is on its stop's board, unless three that come before it fill the board,
+  or it's silent and its scheduled time has gone by. A board is in order of time, with ties in the
+  timetable's order, and lists no departure twice.
 
-Of the forecast: a bus starts each later trip on time, or two minutes after it ends the one before,
-whichever is later. That the boards show the forecast's times is only tested.
+Of the comparison, for each redraw:
+- A stop's differences gain those 15 seconds exactly when its two boards differ in a route, a
+  destination, a minute, a label or their number of lines. They gain no other moment, and never
+  overlap.
+- The cause that's found for a departure is true of that bus by its reports, and is the first that
+  applies. An older report is blamed only if the newest would have put the old desk right, and no
+  departure that the two sides treat differently lacks a cause. Those last two rest on a description
+  of the old desk's rule, and that the Go code follows it is only tested.
+- The totals against what really happened gain exactly the lines that were falsely Due, and those
+  whose bus left before the next redraw. Finding when a bus really left is only tested.
 
-Of the comparison: a dispute is found exactly when the two signs read differently. One stop's
-differences never overlap, and each redraw that's recorded adds exactly 15 seconds to them.
+The proofs cover the calls that return, so they don't rule out a panic.
 
 ## What's only tested, or checked as it runs
-The exact times within a trip, and the destination of a bus that turns back, are tested against a
-slow model. Whole days test that every differing redraw gets recorded, and that no bus stays on a new
-board for over two minutes after it really left. The Go module, the made-up day, the wording of a
-sign, the causes, the totals and the printing are only tested. That the timetable is in order, and
-names only stops that exist, is checked as it's read from Go.
+- **The day's loop,** which hands both sides each report and compares every redraw. Whole days test
+  that each differing redraw is recorded, and that no bus stays on a new board for over two minutes
+  after it really left.
+- **Which departure gets the blame,** and which boards are printed for a difference. Whole days test
+  each cause against what the bus really did, and against a second Go desk that gets no overtaken
+  reports. Generated reports, of kinds that no made-up bus sends, are tested against that desk too.
+- **The printout.** On three days, every total, and each difference's length and outcome, is checked
+  against a second count. The layout and the wording of a sign have examples.
+- **The Go module and the made-up day.**
+
+The new boards are also tested against a slow model. That the timetable is in order, and names only
+stops that exist, is checked as it's read from Go. That each difference has a cause is checked as
+it's recorded, and the command panics if one doesn't.
