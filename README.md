@@ -71,18 +71,19 @@ Of the comparison, for each redraw:
   destination, a minute, a label or their number of lines. They gain no other moment, and never
   overlap.
 - The cause that's found for a departure is true of that bus by its reports, and is the first that
-  applies. An older report is blamed only if the newest would have put the old desk right, and no
-  departure that the two sides treat differently lacks a cause. Those last two rest on a description
-  of the old desk's rule, and that the Go code follows it is only tested.
+  applies. An older report is blamed only if the old desk holds one other than the newest, and the
+  newest would have put it right. No departure that the two sides treat differently lacks a cause.
+  Those last two rest on a description of the old desk's rule, and that the Go code follows it is
+  only tested.
 - The totals against what really happened gain exactly the lines that were falsely Due, and those
   whose bus left before the next redraw. Finding when a bus really left is only tested.
 
 The proofs cover the calls that return, so they don't rule out a panic.
 
 ## What's only tested, or checked as it runs
-- **The day's loop,** which hands both sides each report and compares every redraw. Whole days test
-  that each differing redraw is recorded, and that no bus stays on a new board for over two minutes
-  after it really left.
+- **The day's loop,** which hands both sides each report, and has every redraw compared, given its
+  causes and marked. Whole days test that each differing redraw is recorded, and that no bus stays
+  on a new board for over two minutes after it really left.
 - **Which departure gets the blame,** and which boards are printed for a difference. Whole days test
   each cause against what the bus really did, and against a second Go desk that gets no overtaken
   reports. Generated reports, of kinds that no made-up bus sends, are tested against that desk too.
