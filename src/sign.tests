@@ -37,3 +37,34 @@ test "the disputed bus is the extra one, and not the one that it pushed down" {
   expect disputed(village(), [ghost, real], [real], now) == ghost
   expect disputed(village(), [real], [ghost, real], now) == ghost
 }
+
+test "a bus that has only moved by seconds isn't blamed for another's lost minute" {
+  steady = live(0, 15 * minute + 40)
+  slipping = Departure { ..live(1, 15 * minute + 20), destination: 0 }
+  before = [slipping, steady]
+  after = [
+    Departure { ..steady, time: 15 * minute + 5 },
+    Departure { ..slipping, time: 16 * minute },
+  ]
+
+  expect disputed(village(), before, after, now) == slipping
+  expect disputed(village(), after, before, now) == slipping
+}
+
+test "two buses that look alike and change places aren't blamed for a later line" {
+  (one, other) = (live(0, 15 * minute), live(1, 15 * minute + 20))
+  late = Departure { ..live(0, 40 * minute), call: 6 }
+  after = [
+    other,
+    Departure { ..one, time: 15 * minute + 40 },
+    Departure { ..late, time: 50 * minute },
+  ]
+  expect disputed(village(), [one, other, late], after, now) == late
+}
+
+test "if only the order differs, the bus that lost its place is blamed" {
+  slipping = live(0, 15 * minute)
+  steady = Departure { ..live(1, 15 * minute + 20), destination: 0 }
+  after = [steady, Departure { ..slipping, time: 15 * minute + 40 }]
+  expect disputed(village(), [slipping, steady], after, now) == slipping
+}
