@@ -34,15 +34,34 @@ pub fn lines(town: Timetable, board: [Departure], now: Time) -> List<Line> {
   board.map(departure => line(town, departure, now))
 }
 
-// Whether a passenger could tell two boards apart. It's written without `lines`, which it judges.
+// Whether a passenger couldn't tell two lines apart. It's written without `line`, which it judges.
+spec fn read_alike(town: Timetable, one: Departure, other: Departure) -> Bool {
+  town.duties.get(one.bus)?.route == town.duties.get(other.bus)?.route
+    and town.stops.get(one.destination) == town.stops.get(other.destination)
+    and one.is_live == other.is_live
+    and one.time / 60 == other.time / 60
+}
+
 pub spec fn look_alike(town: Timetable, first: [Departure], second: [Departure]) -> Bool {
-  first.size == second.size and every at, one in first {
-    other = second[at]
-    town.duties.get(one.bus)?.route == town.duties.get(other.bus)?.route
-      and town.stops.get(one.destination) == town.stops.get(other.destination)
-      and one.is_live == other.is_live
-      and one.time / 60 == other.time / 60
+  first.size == second.size and every at, one in first { read_alike(town, one, second[at]) }
+}
+
+// Whether the board leaves this departure out, or says something else about it.
+spec fn contradicts(town: Timetable, board: [Departure], shown: Departure) -> Bool {
+  every other in board {
+    other.bus != shown.bus or other.call != shown.call or not read_alike(town, shown, other)
   }
+}
+
+// Whether one of the two boards has this departure, and the other contradicts it.
+spec fn is_contested(
+  town: Timetable,
+  first: [Departure],
+  second: [Departure],
+  shown: Departure,
+) -> Bool {
+  (first.has(shown) and contradicts(town, second, shown))
+    or (second.has(shown) and contradicts(town, first, shown))
 }
 
 // The departure that's behind the first disagreement, or none if the boards read the same.
@@ -50,6 +69,16 @@ pub fn disputed(town: Timetable, first: [Departure], second: [Departure], now: T
   claim (result is none) == (lines(town, first, now) == lines(town, second, now))
   claim (result is none) == look_alike(town, first, second)
   claim if result is some(departure) { first.has(departure) or second.has(departure) }
+
+  // If a passenger could see that the boards disagree about any departure, the soonest such one
+  // gets the blame. So it never falls on a bus that has only moved by seconds, in place of that
+  // one.
+  claim every other: Departure {
+    if result is some(blamed) and is_contested(town, first, second, other) {
+      is_contested(town, first, second, blamed)
+        and not other.is_ahead_of(blamed.time, blamed.bus, blamed.call)
+    }
+  }
 
   if lines(town, first, now) == lines(town, second, now) { return none }
 
