@@ -38,10 +38,13 @@ The last of those prints:
     buses that left while not on the board           0          4
 
 A board has three lines, and is redrawn every 15 seconds. Two boards differ only if their routes,
-destinations, minutes or labels do. The `*` marks the bus behind the first disagreement, and a
-difference lasts while that's the same bus for the same cause. The boards that are printed are from
-when they were furthest apart over it. A bus "didn't come" if it was shown as Due, and didn't pick up
-there within two minutes either side. The totals always cover the whole town.
+destinations, minutes or labels do, line by line. The `*` marks the soonest departure that reads
+differently on the two, or is missing from one. If only their order differs, it marks the first
+that's out of place. A difference lasts while that's the same departure for the same cause. The
+boards that are printed are from when they were furthest apart over it.
+
+A bus "didn't come" if it was shown as Due, and didn't pick up there within two minutes either side.
+The totals always cover the whole town.
 
 It exits with 0 however many differences it finds, 2 for a wrong option, and 1 if output was lost.
 
@@ -70,6 +73,8 @@ Of the comparison, for each redraw:
 - A stop's differences gain those 15 seconds exactly when its two boards differ in a route, a
   destination, a minute, a label or their number of lines. They gain no other moment, and never
   overlap.
+- If the boards differ, and any departure reads differently on them or is missing from one, the
+  soonest such departure gets the blame.
 - The cause that's found for a departure is true of that bus by its reports, and is the first that
   applies. An older report is blamed only if the old desk holds one other than the newest, and the
   newest would have put it right. No departure that the two sides treat differently lacks a cause.
@@ -84,9 +89,10 @@ The proofs cover the calls that return, so they don't rule out a panic.
 - **The day's loop,** which hands both sides each report, and has every redraw compared, given its
   causes and marked. Whole days test that each differing redraw is recorded, and that no bus stays
   on a new board for over two minutes after it really left.
-- **Which departure gets the blame,** and which boards are printed for a difference. Whole days test
-  each cause against what the bus really did, and against a second Go desk that gets no overtaken
-  reports. Generated reports, of kinds that no made-up bus sends, are tested against that desk too.
+- **Which departure gets the blame when only the order differs,** and which boards are printed.
+- **That each difference is recorded with the right cause.** Whole days test each cause against what
+  the bus really did, and against a second Go desk that gets no overtaken reports. Generated
+  reports, of kinds that no made-up bus sends, are tested against that desk too.
 - **The printout.** On three days, every total, and each difference's length and outcome, is checked
   against a second count. The layout and the wording of a sign have examples.
 - **The Go module and the made-up day.**

@@ -12,6 +12,10 @@ pub data Departure {
   is_live: Bool,  // If it isn't live, the time is the scheduled one.
 }
 
+pub fn Departure.is_same_call(self, other: Departure) -> Bool {
+  @bus == other.bus and @call == other.call
+}
+
 // A board lists the soonest departure first. The old desk breaks ties in the same way.
 pub fn Departure.rank(self) -> (Int, Int, Int) { (@time, @bus, @call) }
 

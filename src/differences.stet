@@ -6,7 +6,7 @@ import ./timetable { Time, minute }
 // The boards are redrawn this often, in seconds, so each thing that they show lasts this long.
 pub const redraw = 15
 
-// What the first disagreement between two boards is about.
+// The departure that gets the blame when two boards differ, and why.
 pub data Dispute { bus: Size, call: Size, cause: Cause }
 
 // A stop's two boards, as they were drawn at one moment.

@@ -64,7 +64,12 @@ spec fn is_contested(
     or (second.has(shown) and contradicts(town, first, shown))
 }
 
-// The departure that's behind the first disagreement, or none if the boards read the same.
+// Whether the board has this departure too, and it reads the same there.
+fn confirms(town: Timetable, board: [Departure], shown: Departure, now: Time) -> Bool {
+  board.any(other => other.is_same_call(shown) and line(town, other, now) == line(town, shown, now))
+}
+
+// The departure that gets the blame, or none if the boards read the same.
 pub fn disputed(town: Timetable, first: [Departure], second: [Departure], now: Time) -> Departure? {
   claim (result is none) == (lines(town, first, now) == lines(town, second, now))
   claim (result is none) == look_alike(town, first, second)
@@ -82,14 +87,18 @@ pub fn disputed(town: Timetable, first: [Departure], second: [Departure], now: T
 
   if lines(town, first, now) == lines(town, second, now) { return none }
 
+  // A later departure may be missing from a board only because a sooner one has pushed it off.
+  contested = first.filter(shown => not confirms(town, second, shown, now))
+    + second.filter(shown => not confirms(town, first, shown, now))
+  if contested.min_by(shown => shown.rank()) is some(soonest) { return soonest }
+
+  // Only the order differs. The later of two has just been pushed down by the sooner.
   for at, one in first {
-    other = second.get(at) else return one
-    is_same_call = one.bus == other.bus and one.call == other.call
-    if not is_same_call or line(town, one, now) != line(town, other, now) {
-      // Both boards are in order, so the later of the two has only been pushed down by the sooner.
+    other = second[at]
+    if not one.is_same_call(other) {
       return if one.rank() <= other.rank() { one } else { other }
     }
   }
 
-  second[first.size]
+  panic("a board lists no departure twice")
 }
