@@ -29,3 +29,16 @@ test "a difference keeps the boards from when they were first furthest apart" {
 
   expect history.differences.map(difference => difference.widest.at) == [redraw]
 }
+
+test "the boards are furthest apart when the disputed bus is, though another takes its line" {
+  by_old = Departure { bus: 0, call: 1, stop: 1, destination: 3, time: 5 * minute, is_live: true }
+  other = Departure { ..by_old, bus: 1, time: 7 * minute }
+  var history = History.new()
+  for at, late in [3, 11, 4] {
+    by_new = Departure { ..by_old, time: by_old.time + late * minute }
+    seen = Snapshot { at: at * redraw, old_board: [by_old, other], new_board: [other, by_new] }
+    history.record(one, seen)
+  }
+
+  expect history.differences.map(difference => difference.widest.at) == [redraw]
+}
