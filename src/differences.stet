@@ -25,6 +25,18 @@ pub fn Dispute.is_about(self, departure: Departure) -> Bool {
 // How many minutes apart the boards are, on the first line that has the disputed departure. It's 0
 // if either board stops short of that line.
 fn Snapshot.gap(self, dispute: Dispute) -> Int {
+  // If both boards list it, on whichever lines, that's the gap between its own two times.
+  claim if board.has_no_repeats(@old_board) and board.has_no_repeats(@new_board) {
+    every by_old in @old_board {
+      every by_new in @new_board {
+        if (by_old.bus, by_old.call) == (dispute.bus, dispute.call)
+            and (by_new.bus, by_new.call) == (dispute.bus, dispute.call) {
+          result == (by_old.time / 60 - by_new.time / 60).abs()
+        }
+      }
+    }
+  }
+
   for at, by_old in @old_board {
     by_new = @new_board.get(at) else break
     if dispute.is_about(by_old) or dispute.is_about(by_new) {
@@ -68,6 +80,16 @@ pub fn History.record(edit self, dispute: Dispute, take seen: Snapshot) {
     and last.dispute == dispute
     and last.from <= old seen.at
     and last.until == old seen.at + redraw
+
+  // A difference keeps the boards that it had, unless these are further apart.
+  claim @differences.last() is some(last)
+    and last.widest
+      == if (old @differences).get(@differences.size - 1) is some(before)
+          and before.widest.gap(dispute) >= (old seen).gap(dispute) {
+            before.widest
+          } else {
+            old seen
+          }
 
   until = seen.at + redraw
   if edit @differences.last() is some(last) and last.until == seen.at and last.dispute == dispute {
