@@ -18,10 +18,10 @@ The last of those prints:
 
     Fish Market, 07:42:15 to 08:12:15, for 30m 00s
       Bus 101, scheduled for 08:06, was still late from an earlier trip. It really left at 08:30.
-        Old board at 08:06:30               New board
-      * 1  Hospital        Due live         1  Harbor        6 min live
-        1  Harbor        6 min live       * 1  Hospital     13 min live
-        1  Hospital     20 min live         1  Hospital     20 min live
+        Old board at 08:05:15               New board
+      * 1  Hospital      1 min live         1  Harbor        5 min live
+        1  Harbor        5 min live       * 1  Hospital     14 min live
+        1  Hospital     21 min live         1  Hospital     21 min live
 
     Cause, at all stops  Differences       In all     Longest
     silent bus                    53   7h 27m 00s     17m 30s
@@ -41,7 +41,8 @@ A board has three lines, and is redrawn every 15 seconds. Two boards differ only
 destinations, minutes or labels do, line by line. The `*` marks the soonest departure that reads
 differently on the two, or is missing from one. If only their order differs, it marks the first
 that's out of place. A difference lasts while that's the same departure for the same cause. The
-boards that are printed are from when they were furthest apart over it.
+boards that are printed are from when they were first furthest apart over that departure. A board
+that leaves it out is judged by what it has on that line.
 
 A bus "didn't come" if it was shown as Due, and didn't pick up there within two minutes either side.
 The totals always cover the whole town.
@@ -75,6 +76,8 @@ Of the comparison, for each redraw:
   overlap.
 - If the boards differ, and any departure reads differently on them or is missing from one, the
   soonest such departure gets the blame.
+- A difference keeps its boards until a redraw's are further apart. If both list the departure, that
+  goes by its own two times.
 - The cause that's found for a departure is true of that bus by its reports, and is the first that
   applies. An older report is blamed only if the old desk holds one other than the newest, and the
   newest would have put it right. No departure that the two sides treat differently lacks a cause.
@@ -89,7 +92,8 @@ The proofs cover the calls that return, so they don't rule out a panic.
 - **The day's loop,** which hands both sides each report, and has every redraw compared, given its
   causes and marked. Whole days test that each differing redraw is recorded, and that no bus stays
   on a new board for over two minutes after it really left.
-- **Which departure gets the blame when only the order differs,** and which boards are printed.
+- **Which departure gets the blame when only the order differs,** and how far apart the boards are
+  when one of them leaves it out.
 - **That each difference is recorded with the right cause.** Whole days test each cause against what
   the bus really did, and against a second Go desk that gets no overtaken reports. Generated
   reports, of kinds that no made-up bus sends, are tested against that desk too.

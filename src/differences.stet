@@ -22,8 +22,8 @@ pub fn Dispute.is_about(self, departure: Departure) -> Bool {
   departure.bus == @bus and departure.call == @call
 }
 
-// How many minutes apart the boards are, on the first line that has the disputed departure. It's 0
-// if either board stops short of that line.
+// How many minutes apart the boards are over the disputed departure. A board that doesn't list it
+// is judged by what it has on that line, and the gap is 0 if it stops short of that.
 fn Snapshot.gap(self, dispute: Dispute) -> Int {
   // If both boards list it, on whichever lines, that's the gap between its own two times.
   claim if board.has_no_repeats(@old_board) and board.has_no_repeats(@new_board) {
@@ -37,14 +37,12 @@ fn Snapshot.gap(self, dispute: Dispute) -> Int {
     }
   }
 
-  for at, by_old in @old_board {
-    by_new = @new_board.get(at) else break
-    if dispute.is_about(by_old) or dispute.is_about(by_new) {
-      return (by_old.time / minute - by_new.time / minute).abs()
-    }
-  }
-
-  0
+  old_line = @old_board.find_where(shown => dispute.is_about(shown))
+  new_line = @new_board.find_where(shown => dispute.is_about(shown))
+  line = old_line else new_line else return 0
+  by_old = @old_board.get(line) else return 0
+  by_new = @new_board.get(new_line else line) else return 0
+  (by_old.time / minute - by_new.time / minute).abs()
 }
 
 pub type History { pub readonly differences: List<Difference> = [] }
