@@ -1,6 +1,6 @@
 import ./helpers { shuttle, village }
 import ./reports { Turn }
-import ./timetable { hour, minute }
+import ./timetable { Call, hour, minute }
 
 fn Fleet.newest(self) -> List<Report?> { @buses.map(bus => bus.newest) }
 
@@ -158,4 +158,18 @@ test "a report that was held up doesn't make a bus live" {
   var fleet = Fleet.new(village())
   expect fleet.receive(Report { bus: 0, sent: 11 * minute, next: 1 }, 14 * minute) == :kept
   expect fleet.lines(church, 14 * minute)[0] == "A Farm 15"
+}
+
+test "a turn is followed though the timetable's trip numbers have gaps" {
+  var duty = shuttle()
+  duty.calls = duty.calls.map(call => Call { ..call, trip: call.trip * 10 })
+  var fleet = Fleet.new(Timetable { ..village(), duties: [duty] })
+  report = Report { bus: 0, sent: 26 * minute, next: 1, delay: 15 * minute }
+
+  // It can join its next trip, but not the one after that.
+  expect fleet.receive(Report { ..report, turn: Turn { last: 2, resume: 10 } }, report.sent)
+    == :impossible
+  expect fleet.receive(Report { ..report, turn: Turn { last: 2, resume: 5 } }, report.sent) == :kept
+  expect fleet.lines(school, report.sent) == ["A Quay 37 live", "A Farm 62 live"]
+  expect fleet.lines(farm, report.sent).is_empty()
 }
