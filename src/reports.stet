@@ -37,7 +37,8 @@ pub spec fn Report.is_possible(self, duty: Duty) -> Bool {
     and (every skipped in @skips { skipped < calls.size })
     and (@turn is not some(turn)
       or (turn.last < turn.resume < calls.size
-        and calls[turn.resume].trip == calls[turn.last].trip + 1
+        and calls[turn.last].trip < calls[turn.resume].trip
+        and not (any call in calls { calls[turn.last].trip < call.trip < calls[turn.resume].trip })
         and calls[turn.resume].stop == calls[turn.last].stop
         and (@next <= turn.last or @next >= turn.resume)))
 }
