@@ -50,10 +50,14 @@ pub fn Report.fits(self, duty: Duty) -> Bool {
   calls = duty.calls
   if @next > calls.size or @skips.any(call => call >= calls.size) { return false }
   turn = @turn else return true
+  if not (turn.last < turn.resume < calls.size) { return false }
 
-  turn.last < turn.resume < calls.size
-    and calls[turn.resume].trip - calls[turn.last].trip == 1
-    and calls[turn.resume].stop == calls[turn.last].stop
+  (ended, joined) = (calls[turn.last], calls[turn.resume])
+  ended.trip != joined.trip
+    and calls[turn.last..turn.resume].all(
+      call => call.trip == ended.trip or call.trip == joined.trip
+    )
+    and ended.stop == joined.stop
     and not @cuts_out(@next)
 }
 
