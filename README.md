@@ -76,6 +76,8 @@ Of the comparison, for each redraw:
   overlap.
 - If the boards differ, and any departure reads differently on them or is missing from one, the
   soonest such departure gets the blame.
+- A difference goes on exactly when it ran up to this redraw, over the same departure and for the
+  same cause. Otherwise a new one begins, and no earlier one changes.
 - A difference keeps its boards until a redraw's are further apart. If both list the departure, that
   goes by its own two times.
 - The cause that's found for a departure is true of that bus by its reports, and is the first that

@@ -64,8 +64,7 @@ pub fn History.new() -> History {
   History {}
 }
 
-// Records a redraw at which the boards differed. A difference goes on while its dispute is the
-// same.
+// Records a redraw at which the boards differed.
 pub fn History.record(edit self, dispute: Dispute, take seen: Snapshot) {
   require @differences.last() is not some(last) or last.until <= seen.at
 
@@ -79,15 +78,22 @@ pub fn History.record(edit self, dispute: Dispute, take seen: Snapshot) {
     and last.from <= old seen.at
     and last.until == old seen.at + redraw
 
-  // A difference keeps the boards that it had, unless these are further apart.
-  claim @differences.last() is some(last)
-    and last.widest
-      == if (old @differences).get(@differences.size - 1) is some(before)
-          and before.widest.gap(dispute) >= (old seen).gap(dispute) {
-            before.widest
-          } else {
-            old seen
-          }
+  // The last difference goes on exactly when it reaches this redraw and has the same dispute. It
+  // keeps its boards unless these are further apart. No earlier difference changes.
+  claim if @differences.last() is some(last) {
+    if (old @differences).last() is some(before)
+        and before.until == old seen.at
+        and before.dispute == dispute {
+      is_wider = (old seen).gap(dispute) > before.widest.gap(dispute)
+      @differences[..@differences.size - 1] + [before] == old @differences
+        and last.from == before.from
+        and last.widest == if is_wider { old seen } else { before.widest }
+    } else {
+      @differences == old @differences + [last]
+        and last.from == old seen.at
+        and last.widest == old seen
+    }
+  }
 
   until = seen.at + redraw
   if edit @differences.last() is some(last) and last.until == seen.at and last.dispute == dispute {
