@@ -1,6 +1,18 @@
 # Notes
 
 ## Open questions
+- **What should the board say of a bus that's stuck, and goes on reporting that it's on time?** Once
+  its time has come, the new board shows it as Due for as long as that lasts, as the old one does.
+  That's the passengers' complaint, and no made-up bus does it, so the new board's count of buses
+  that didn't come leaves it out. The board could say "Delayed" after a few minutes instead.
+- **Do two boards differ if they have the same lines in another order?** They're taken to, as when
+  two buses that are due in the same minute change places. That could be ignored instead.
+- **Should two things that are wrong on a board at once both be listed?** Only the sooner is, so a
+  short difference can hide a long one or cut it in two. Listing both would give each its full
+  length, but count some moments twice.
+- **Will the town have a circular route?** It's taken not to. The old desk leaves a bus off the
+  board at its own destination, even as it sets out, and there's no cause for that. So with such a
+  route in desk/ the tests fail and the command panics. It would need a cause of its own.
 - **Do the rules bind the old desk too?** They're taken to bind the new board only. The old desk
   has the faults that passengers complain of, such as keeping whichever report arrived last, since
   those are what the shadow run is there to measure.
@@ -38,6 +50,8 @@
 - A bus isn't listed at the stop where its trip ends.
 - Once a bus is live, all its remaining trips are, on both boards.
 - Buses that are due in the same second are listed in the timetable's order.
+- The day ends when the last bus finishes, rounded up to a minute. A difference that's still going
+  on is printed as ending then.
 - A difference is put down to an older report only if the old desk would have been right about that
   departure with the newest. Otherwise it gets the first that applies of: a skip, a turn, silence,
   a carried delay, an early start, and a bus that's later than it says ("overdue bus"). No made-up

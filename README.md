@@ -47,7 +47,8 @@ that leaves it out is judged by what it has on that line.
 A bus "didn't come" if it was shown as Due, and didn't pick up there within two minutes either side.
 The totals always cover the whole town.
 
-It exits with 0 however many differences it finds, 2 for a wrong option, and 1 if output was lost.
+It exits with 0 however many differences it finds, 2 for a wrong option, and 1 if its printout
+couldn't be written. A pipe that closes early, as with `| head`, ends it quietly with 141.
 
 ## What's proved
 Of the reports, for any timetable that's in order:
@@ -82,9 +83,9 @@ Of the comparison, for each redraw:
   goes by its own two times.
 - The cause that's found for a departure is true of that bus by its reports, and is the first that
   applies. An older report is blamed only if the old desk holds one other than the newest, and the
-  newest would have put it right. No departure that the two sides treat differently lacks a cause.
-  Those last two rest on a description of the old desk's rule, and that the Go code follows it is
-  only tested.
+  newest would have put it right. Once both sides hold a report from a bus, no departure of it that
+  they treat differently lacks a cause. Those last two rest on a description of the old desk's rule.
+  That the Go code follows it is only tested, and only on the town's timetable.
 - The totals against what really happened gain exactly the lines that were falsely Due, and those
   whose bus left before the next redraw. Finding when a bus really left is only tested.
 
@@ -105,4 +106,5 @@ The proofs cover the calls that return, so they don't rule out a panic.
 
 The new boards are also tested against a slow model. That the timetable is in order, and names only
 stops that exist, is checked as it's read from Go. That each difference has a cause is checked as
-it's recorded, and the command panics if one doesn't.
+it's recorded, and the command panics if one doesn't. It also panics if the made-up day has a report
+that the new board refuses as impossible or from the future.
