@@ -97,9 +97,9 @@ The proofs cover the calls that return, so they don't rule out a panic.
   on a new board for over two minutes after it really left.
 - **Which departure gets the blame when only the order differs,** and how far apart the boards are
   when one of them leaves it out.
-- **That each difference is recorded with the right cause.** Whole days test each cause against what
-  the bus really did, and against a second Go desk that gets no overtaken reports. Generated
-  reports, of kinds that no made-up bus sends, are tested against that desk too.
+- **That the blame and the cause are recorded as they were found.** Whole days test each cause
+  against what the bus really did, and against a second Go desk that gets no overtaken reports.
+  Generated reports, of kinds that no made-up bus sends, are tested against that desk too.
 - **The printout.** On three days, every total, and each difference's length and outcome, is checked
   against a second count. The layout and the wording of a sign have examples.
 - **The Go module and the made-up day.**

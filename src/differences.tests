@@ -42,3 +42,13 @@ test "the boards are furthest apart when the disputed bus is, though another tak
 
   expect history.differences.map(difference => difference.widest.at) == [redraw]
 }
+
+test "a board that leaves the disputed bus out is judged by what it has on that line" {
+  ghost = Departure { bus: 0, call: 1, stop: 1, destination: 3, time: 5 * minute, is_live: true }
+  sooner = Departure { ..ghost, bus: 1, time: minute }
+  later = Departure { ..ghost, bus: 2, time: 12 * minute }
+  with_ghost: List<Departure> = [sooner, ghost]
+  expect Snapshot { at: 0, old_board: with_ghost, new_board: [sooner, later] }.gap(one) == 7
+  expect Snapshot { at: 0, old_board: [sooner, later], new_board: with_ghost }.gap(one) == 7
+  expect Snapshot { at: 0, old_board: with_ghost, new_board: [sooner] }.gap(one) == 0
+}

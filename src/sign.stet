@@ -76,8 +76,7 @@ pub fn disputed(town: Timetable, first: [Departure], second: [Departure], now: T
   claim if result is some(departure) { first.has(departure) or second.has(departure) }
 
   // If a passenger could see that the boards disagree about any departure, the soonest such one
-  // gets the blame. So it never falls on a bus that has only moved by seconds, in place of that
-  // one.
+  // gets the blame, and not a bus that has only moved by seconds.
   claim every other: Departure {
     if result is some(blamed) and is_contested(town, first, second, other) {
       is_contested(town, first, second, blamed)
