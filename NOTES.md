@@ -1,28 +1,10 @@
 # Notes
 
 ## Open questions
-- **What should the board say of a bus that's stuck, and goes on reporting that it's on time?** Once
-  its time has come, the new board shows it as Due for as long as that lasts, as the old one does.
-  That's the passengers' complaint, and no made-up bus does it, so the new board's count of buses
-  that didn't come leaves it out. The board could say "Delayed" after a few minutes instead.
-- **Do two boards differ if they have the same lines in another order?** They're taken to, as when
-  two buses that are due in the same minute change places. That could be ignored instead.
-- **Should two things that are wrong on a board at once both be listed?** Only the sooner is, so a
-  short difference can hide a long one or cut it in two. Listing both would give each its full
-  length, but count some moments twice.
-- **Will the town have a circular route?** It's taken not to. The old desk leaves a bus off the
-  board at its own destination, even as it sets out, and there's no cause for that. So with such a
-  route in desk/ the tests fail and the command panics. It would need a cause of its own.
-- **Do the rules bind the old desk too?** They're taken to bind the new board only. The old desk
-  has the faults that passengers complain of, such as keeping whichever report arrived last, since
-  those are what the shadow run is there to measure.
-- **What's an early turnaround?** It could be a bus that turns back before the end of its route, or
-  one that reaches the end ahead of time. Both are handled.
-- **What if a newer report puts a bus behind where an older one did?** Then rules 1 and 3 pull
-  apart. The newer report is taken as a correction, so the bus comes back onto those boards.
-  Otherwise one wrong position could hide a bus for hours.
-- **What does "has passed" mean between reports?** A board only knows what it's been told, so rule 1
-  goes by the bus's newest report, however old that is.
+- **Should `--at` end with `Lines set aside: COUNT`?** A printout ends with that, but nothing is to
+  follow `--at`'s boards. It's taken not to. The lines are still named on standard error.
+- **Should times after midnight print as a log writes them?** They print as a clock shows them, as
+  they always have. So a difference that's listed at 00:30:00 is asked for by `--at 24:30:00`.
 
 ## Rules that must always hold
 1. I'm never shown a bus that has already passed my stop, or that will skip it.
@@ -32,8 +14,21 @@
 5. A bus that's still coming isn't left off my board, unless sooner ones fill it, or it's silent
    and its scheduled time has gone by.
 6. Every moment at which the two boards read differently is counted once, and no other moment is.
+7. Replaying a made-up day's log prints exactly what that day prints.
+8. No log crashes the program, or makes the new board break one of these rules.
+9. What `--at` shows agrees with the listed differences.
 
 ## Other rules
+- Rules 1 to 5 bind the new board only. The old desk's faults are what's being measured.
+- A board only knows what it's been told, so rule 1 goes by the bus's newest report, however old.
+- A newer report that puts a bus further back is a correction, so the bus returns to those boards.
+- A bus that's stuck, and goes on reporting that it's on time, stays Due on both boards.
+- An early turnaround is a bus that turns back before the end of its route. One that reaches the end
+  ahead of time is handled too, as an early start.
+- Two boards differ if they have the same lines in another order.
+- Of two things that are wrong on a board at once, only the sooner is listed. So a short difference
+  can hide a long one, or cut it in two.
+- The town has no circular route. One in desk/ would need a cause of its own, or the command panics.
 - A report's age runs from when it was sent, and not from when it arrived.
 - Of two reports sent in the same second, the one from further along counts as newer. If
   they're from the same place too, the first to arrive stays.
@@ -50,9 +45,20 @@
 - A bus isn't listed at the stop where its trip ends.
 - Once a bus is live, all its remaining trips are, on both boards.
 - Buses that are due in the same second are listed in the timetable's order.
-- The day ends when the last bus finishes, rounded up to a minute. A difference that's still going
-  on is printed as ending then.
-- A difference is put down to an older report only if the old desk would have been right about that
-  departure with the newest. Otherwise it gets the first that applies of: a skip, a turn, silence,
-  a carried delay, an early start, and a bus that's later than it says ("overdue bus"). No made-up
-  bus is that, so the totals leave out that row when it's empty.
+- A made-up day ends when the last bus finishes, rounded up to a minute. A difference that's still
+  going on when a day ends is printed as ending then.
+- A report is dated in the future if it was sent after it arrived, and stays so once that time has
+  gone by. Until the old desk gets another from that bus, any difference over it is a "fast clock".
+- Any other difference is put down to an older report only if the old desk would have been right
+  about that departure with the newest. Otherwise it gets the first that applies of: a skip, a turn,
+  silence, a carried delay, an early start, and a bus that's later than it says ("overdue bus").
+- The totals leave out the rows for an overdue bus and a fast clock when they're empty.
+- In a log, each part of a time has two digits. `hours` and a call have no seconds, and every other
+  time has them. A delay has no plus sign, and one of over two days, late or early, is malformed.
+- Any number of spaces separate a log's fields, but a tab doesn't. A line may be indented, even a
+  comment. Lines are numbered from 1, counting blank ones and comments.
+- A line that's malformed stops the run even if it would also have been set aside. Then no other
+  line is named.
+- A turn can't be made on a bus's last trip, or if NEXT is one of the calls that it cuts out. One
+  that the bus has already made is fine, and so is one at either end of a trip.
+- A pickup was given on an earlier line if that has the same bus and call, whatever its time.
