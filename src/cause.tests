@@ -1,7 +1,8 @@
 // The claims in cause.stet take the old desk's rule on trust. These tests use the Go desk itself.
 import ./board { Departure }
+import ./day { Day, Delivery }
 import ./differences { Dispute, redraw }
-import ./made_up_day { Day, Delivery }
+import ./made_up_day
 import ./old_desk { Desk }
 import ./reports { Turn }
 import ./shadow { Shadow }
@@ -83,7 +84,7 @@ test "all day, each cause is true of what the bus really did" {
 
     calls = shadow.town.duties[dispute.bus].calls
     Call { trip, time, .. } = calls[dispute.call]
-    driven = day.journeys[dispute.bus]
+    bus = dispute.bus
     newest = seen.newest[dispute.bus] else panic("a disputed bus has reported")
     by_old = listed(seen.by_old, dispute)
     by_new = listed(seen.by_new, dispute)
@@ -91,16 +92,16 @@ test "all day, each cause is true of what the bus really did" {
     // A trip has five calls, and a bus that turns back does so at the fourth.
     turning_call = trip * 5 + 3
     match dispute.cause {
-      :skipped_stop => expect driven.left(dispute.call) is none and newest.turn is none
+      :skipped_stop => expect day.left(bus, dispute.call) is none and newest.turn is none
       :turned_early => expect newest.turn is not none
-        and (driven.left(dispute.call) is none or driven.left(turning_call) is none)
+        and (day.left(bus, dispute.call) is none or day.left(bus, turning_call) is none)
       :silent => expect seen.now - newest.sent > 2 * minute and dispute.call >= newest.next
       :carried_delay => {
         expect calls[newest.next].trip < trip and newest.delay > 0
         expect by_new is not some(shown) or (shown.is_live and shown.time > time)
       }
       :early_start => {
-        expect driven.left(newest.next) == calls[newest.next].time
+        expect day.left(bus, newest.next) == calls[newest.next].time
         expect by_old is some(shown) and shown.time < time
       }
       :overdue | :older_report => {}
@@ -146,6 +147,6 @@ test "whatever the buses say, each difference has a cause" (said: List<Said>, st
   opens: Time = 6 * hour + start * minute
   deliveries = said.map(one => one.delivery(opens)).sorted_by(delivery => delivery.arrives)
   var shadow = Shadow.new()
-  day = Day { opens, closes: opens + 9 * minute, journeys: [], deliveries }
+  day = Day { opens, closes: opens + 9 * minute, deliveries }
   for (dispute, seen) in disputes(edit shadow, day) { expect_fair_blame(dispute, seen) }
 }

@@ -105,8 +105,3 @@ pub fn Journey.left(self, call: Size) -> Time? {
   if status.next != call or status.skips.has(call) or status.turns_back_by(call) { return none }
   leg.until
 }
-
-// How many times the bus really picked up.
-pub fn Journey.departure_count(self) -> Int {
-  @legs.count(leg => @left(leg.status.next) is not none)
-}

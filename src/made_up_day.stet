@@ -1,22 +1,13 @@
 // Makes up a day's reports, as they'd come in over a poor radio.
 import random { Rng }
+import ./day { Day, Delivery, Pickups }
 import ./journey { Journey }
-import ./reports { Report }
-import ./timetable { Time, Timetable, minute }
+import ./timetable { Timetable, minute }
 
 const report_interval = 30
 
-pub data Delivery { arrives: Time, report: Report }
-
-pub data Day {
-  opens: Time,
-  closes: Time,
-  journeys: List<Journey>,     // What really happened to each bus, which neither board is told.
-  deliveries: List<Delivery>,  // In order of arrival.
-}
-
-// The same seed always gives the same day.
-pub fn make(timetable: Timetable, seed: Int) -> Day {
+// What each bus really did, and what the desk heard of it.
+pub fn run_buses(timetable: Timetable, seed: Int) -> (List<Journey>, List<Delivery>) {
   var rng = random.new(seed), journeys = List<Journey>(), deliveries = List<Delivery>()
   for bus, duty in timetable.duties {
     driven = journey.drive(duty, bus, edit rng)
@@ -25,9 +16,22 @@ pub fn make(timetable: Timetable, seed: Int) -> Day {
   }
 
   deliveries.sort_by_int(delivery => delivery.arrives)
+  (journeys, deliveries)
+}
+
+// The same seed always gives the same day.
+pub fn make(timetable: Timetable, seed: Int) -> Day {
+  (journeys, deliveries) = run_buses(timetable, seed)
+  var pickups = Pickups()
+  for bus, driven in journeys {
+    for call in 0..timetable.duties[bus].calls.size {
+      if driven.left(call) is some(time) { pickups[(bus, call)] = time }
+    }
+  }
+
   opens = journeys.map(driven => driven.start()).min() else panic("a town has a bus")
   last = journeys.map(driven => driven.end()).max() else panic("a town has a bus")
-  Day { opens, closes: last.round_up(minute), journeys, deliveries }
+  Day { opens, closes: last.round_up(minute), deliveries, pickups }
 }
 
 // A radio sometimes goes dead for a while, and a report is sometimes overtaken by later ones.

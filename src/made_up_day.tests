@@ -31,13 +31,15 @@ test "every report is possible, and is true to the journey" (seed: Int) {
     report = delivery.report
     expect fleet.receive(report, delivery.arrives) is :kept | :outdated
 
-    driven = day.journeys[report.bus]
     calls = town.duties[report.bus].calls
-    if report.next < calls.size and driven.left(report.next) is some(time) {
+    if report.next < calls.size and day.left(report.bus, report.next) is some(time) {
       expect time > report.sent
     }
 
-    if report.next > 0 and driven.left(report.next - 1) is some(time) { expect time <= report.sent }
-    for call in report.skips { expect driven.left(call) is none }
+    if report.next > 0 and day.left(report.bus, report.next - 1) is some(time) {
+      expect time <= report.sent
+    }
+
+    for call in report.skips { expect day.left(report.bus, call) is none }
   }
 }

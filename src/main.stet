@@ -59,8 +59,8 @@ fn run(options: Options) {
   day = made_up_day.make(trial.town, options.seed)
   var old_score = Score {}, new_score = Score {}
   trial.play(day, (now, boards) => {
-    old_score.mark(boards.by_old, day.journeys, now)
-    new_score.mark(boards.by_new, day.journeys, now)
+    old_score.mark(boards.by_old, day.pickups, now)
+    new_score.mark(boards.by_new, day.pickups, now)
   })
 
   io.with_stdout(add => {

@@ -2,8 +2,8 @@
 import unicode
 import ./board { Departure }
 import ./cause { Cause }
+import ./day { Day }
 import ./differences { Difference, History }
-import ./made_up_day { Day }
 import ./score { Score }
 import ./sign
 import ./timetable { Time, Timetable, hour, minute }
@@ -68,7 +68,7 @@ fn side_by_side(left: [Text], right: [Text]) -> Text {
 pub fn difference(town: Timetable, day: Day, stop: Size, found: Difference) -> Text {
   dispute = found.dispute
   duty = town.duties[dispute.bus]
-  outcome = match day.journeys[dispute.bus].left(dispute.call) {
+  outcome = match day.left(dispute.bus, dispute.call) {
     some(time) => "It really left at {clock(time)}."
     none => "It never picked up here."
   }
@@ -112,7 +112,7 @@ pub fn causes(histories: [History]) -> Text {
 
 // How each side did against what the buses really did.
 pub fn scores(day: Day, by_old: Score, by_new: Score) -> Text {
-  departures = day.journeys.sum(driven => driven.departure_count())
+  departures = day.pickups.size
   unicode.format_table(
     [
       ["Against what really happened", "Old board", "New board"],

@@ -1,7 +1,7 @@
 // Marks one side's boards against what the buses really did.
 import ./board { Departure }
+import ./day { Pickups }
 import ./differences { redraw }
-import ./journey { Journey }
 import ./sign
 import ./timetable { Time, minute }
 
@@ -15,55 +15,53 @@ pub data Score {
 }
 
 // Whether the bus really picked up for this departure at some time in `from..=until`.
-spec fn leaves_within(shown: Departure, journeys: [Journey], from: Int, until: Int) -> Bool {
-  journeys.get(shown.bus) is some(driven)
-    and driven.left(shown.call) is some(time)
-    and from <= time <= until
+spec fn leaves_within(shown: Departure, pickups: Pickups, from: Int, until: Int) -> Bool {
+  pickups.get((shown.bus, shown.call)) is some(time) and from <= time <= until
 }
 
-spec fn is_falsely_due(shown: Departure, journeys: [Journey], now: Int) -> Bool {
+spec fn is_falsely_due(shown: Departure, pickups: Pickups, now: Int) -> Bool {
   shown.is_live
     and shown.time / 60 == now / 60
-    and not leaves_within(shown, journeys, now - 120, now + 120)
+    and not leaves_within(shown, pickups, now - 120, now + 120)
 }
 
-spec fn falsely_lists(board: [Departure], key: (Int, Int), journeys: [Journey], now: Int) -> Bool {
+spec fn falsely_lists(board: [Departure], key: (Int, Int), pickups: Pickups, now: Int) -> Bool {
   any shown in board {
-    (shown.bus, shown.call) == key and is_falsely_due(shown, journeys, now)
+    (shown.bus, shown.call) == key and is_falsely_due(shown, pickups, now)
   }
 }
 
 // Marks one redraw of every stop's board.
-pub fn Score.mark(edit self, boards: [List<Departure>], journeys: [Journey], now: Time) {
+pub fn Score.mark(edit self, boards: [List<Departure>], pickups: Pickups, now: Time) {
   claim @falsely_due_seconds
     == old @falsely_due_seconds
-      + 15 * boards.sum(here => here.count(shown => is_falsely_due(shown, journeys, now)))
+      + 15 * boards.sum(here => here.count(shown => is_falsely_due(shown, pickups, now)))
 
   claim every key: (Int, Int) {
     @falsely_due.has(key)
       == ((old @falsely_due).has(key)
-        or any here in boards { falsely_lists(here, key, journeys, now) })
+        or any here in boards { falsely_lists(here, key, pickups, now) })
   }
 
   // A bus is counted at the last redraw before it leaves.
   claim @shown_on_leaving
     == old @shown_on_leaving
-      + boards.sum(here => here.count(shown => leaves_within(shown, journeys, now + 1, now + 15)))
+      + boards.sum(here => here.count(shown => leaves_within(shown, pickups, now + 1, now + 15)))
 
   for stop, shown in boards {
     invariant every key: (Int, Int) {
       @falsely_due.has(key)
         == ((old @falsely_due).has(key)
-          or any here in boards[..stop] { falsely_lists(here, key, journeys, now) })
+          or any here in boards[..stop] { falsely_lists(here, key, pickups, now) })
     }
 
     spec before = @falsely_due
     for at, departure in shown {
       invariant every key: (Int, Int) {
-        @falsely_due.has(key) == (before.has(key) or falsely_lists(shown[..at], key, journeys, now))
+        @falsely_due.has(key) == (before.has(key) or falsely_lists(shown[..at], key, pickups, now))
       }
 
-      left = journeys[departure.bus].left(departure.call)
+      left = pickups.get((departure.bus, departure.call))
       if left is some(time) and now < time <= now + redraw { @shown_on_leaving += 1 }
 
       is_near = left is some(time) and (time - now).abs() <= patience

@@ -1,16 +1,12 @@
-import random
-import ./helpers { shuttle }
-import ./journey
-
 // Marks a board that has just one live departure, drawn this many seconds after the bus really
 // left.
 fn marked(seconds_after: Int, minutes_away: Int = 0) -> Score {
-  var rng = random.new(1), score = Score {}
-  driven = journey.drive(shuttle(), 0, edit rng)
-  now = (driven.left(0) else panic("a trip never skips its first stop")) + seconds_after
+  var pickups = Pickups(), score = Score {}
+  pickups[(0, 0)] = 10 * minute
+  now = 10 * minute + seconds_after
   time = now + minutes_away * minute
   shown = Departure { bus: 0, call: 0, stop: 0, destination: 3, time, is_live: true }
-  score.mark([[shown]], [driven], now)
+  score.mark([[shown]], pickups, now)
   score
 }
 

@@ -1,9 +1,9 @@
 // Runs the old desk and the new predictions side by side, on the same reports.
 import ./board { Departure }
 import ./cause
+import ./day { Day, Delivery }
 import ./differences { Dispute, History, Snapshot, redraw }
 import ./fleet { Fleet }
-import ./made_up_day { Day, Delivery }
 import ./old_desk { Desk }
 import ./sign
 import ./timetable { Time, Timetable }

@@ -23,10 +23,7 @@ fn repeated(from: Int, until: Int, report: Report) -> List<Delivery> {
 // The stop's differences up to a minute after six, each with its cause, call, start and length.
 fn found(stop: Size, until: Int, deliveries: [Delivery]) -> List<(Cause, Int, Int, Int)> {
   var shadow = Shadow.new()
-  shadow.play(
-    Day { opens: six, closes: six + until * minute, journeys: [], deliveries },
-    (_, _) => {},
-  )
+  shadow.play(Day { opens: six, closes: six + until * minute, deliveries }, (_, _) => {})
   shadow.histories[stop].differences.map(difference => {
     dispute = difference.dispute
     (dispute.cause, Int(dispute.call), difference.from - six, difference.seconds())
@@ -138,7 +135,7 @@ test "all day, the new boards keep their rules against what really happened" {
   set_time_limit(120s)
   var shadow = Shadow.new()
   day = made_up_day.make(shadow.town, each(1..=4))
-  var heard = day.journeys.map(_ => Report { bus: 0, sent: 0, next: 0 }), delivered = 0
+  var heard = shadow.town.duties.map(_ => Report { bus: 0, sent: 0, next: 0 }), delivered = 0
   shadow.play(day, (now, boards) => {
     while day.deliveries.get(delivered) is some(delivery) and delivery.arrives <= now {
       report = delivery.report
@@ -153,7 +150,7 @@ test "all day, the new boards keep their rules against what really happened" {
         expect departure.is_live == (now - newest.sent <= 2 * minute)
 
         // A bus that leaves unheard, or early and silent, can linger, but only for two minutes.
-        left = day.journeys[departure.bus].left(departure.call)
+        left = day.left(departure.bus, departure.call)
         if left is some(time) { expect now <= time + 2 * minute }
       }
     }

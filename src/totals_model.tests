@@ -2,7 +2,7 @@
 import system { FakeEnv, FakeLog, FakeStdout }
 import ./board { Departure }
 import ./journey { Journey }
-import ./made_up_day { Day }
+import ./made_up_day
 import ./main
 import ./shadow { Shadow }
 import ./timetable { Timetable }
@@ -97,7 +97,7 @@ test "the printed figures agree with a second count of the day" {
   var shadow = Shadow.new(), by_old = Marks {}, by_new = Marks {}, differing = 0
   town = copy shadow.town
   day = made_up_day.make(town, seed)
-  left = pickups(town, day.journeys)
+  left = pickups(town, made_up_day.run_buses(town, seed).0)
   shadow.play(day, (now, boards) => {
     by_old.add(boards.by_old, left, now)
     by_new.add(boards.by_new, left, now)

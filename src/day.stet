@@ -1,0 +1,18 @@
+// A day to play through both boards, whether it's made up or really happened.
+import ./reports { Report }
+import ./timetable { Time }
+
+pub data Delivery { arrives: Time, report: Report }
+
+// When each bus really picked up, by the bus and its call. Neither board is told.
+pub type Pickups = Map<(Int, Int), Time>
+
+pub data Day {
+  opens: Time,
+  closes: Time,
+  deliveries: List<Delivery>,  // In order of arrival.
+  pickups: Pickups = Map(),
+}
+
+// When the bus really left this call, or none if it didn't stop there to pick anyone up.
+pub fn Day.left(self, bus: Size, call: Size) -> Time? { @pickups.get((bus, call)) }
