@@ -1,5 +1,6 @@
 // Finds why the old desk and the new predictions disagree about one departure.
 import ./bus { Bus }
+import ./day { Delivery }
 import ./forecast
 import ./reports { Report }
 import ./timetable { Time }
@@ -13,6 +14,7 @@ pub table Cause | title: Str         | precedence: Int {
   early_start   | "early start"      | 5
   overdue       | "overdue bus"      | 6
   older_report  | "older report"     | 7
+  fast_clock    | "fast clock"       | 0
 }
 
 // Whether the old desk, holding this report, would treat the call just as the new board does. That
@@ -28,11 +30,15 @@ spec fn desk_agrees(bus: Bus, held: Report, call: Int, now: Int) -> Bool {
 }
 
 // Whether what the printout says for this cause is true of the bus, by its newest report.
-spec fn Cause.is_true_of(self, bus: Bus, call: Int, at_desk: Report?, now: Int) -> Bool {
+spec fn Cause.is_true_of(self, bus: Bus, call: Int, at_desk: Delivery?, now: Int) -> Bool {
+  if self is :fast_clock {
+    return at_desk is some(held) and held.arrives < held.report.sent
+  }
+
   calls = bus.duty.calls
   report = bus.newest else return false
   if self is :older_report {
-    return at_desk is some(held) and not says_the_same(held, report)
+    return at_desk is some(held) and not says_the_same(held.report, report)
   }
 
   if not (report.next <= call < calls.size) { return false }
@@ -54,7 +60,7 @@ spec fn Cause.is_true_of(self, bus: Bus, call: Int, at_desk: Report?, now: Int) 
         or calls[report.next - 1].trip != next.trip
         or report.turn?.resume == report.next)
     :overdue => is_put_back and report.sent > next.time + report.delay
-    :older_report => false
+    :older_report | :fast_clock => false
   }
 }
 
@@ -63,8 +69,9 @@ spec fn says_the_same(one: Report, other: Report) -> Bool {
   one.sent == other.sent and one.next == other.next and one.delay == other.delay
 }
 
-// `at_desk` is the report that the old desk holds. Gives none if the two sides ought to agree.
-pub fn find(bus: Bus, call: Size, at_desk: Report?, now: Time) -> Cause? {
+// `at_desk` is the report that the old desk holds, and when it arrived. Gives none if the two sides
+// ought to agree.
+pub fn find(bus: Bus, call: Size, at_desk: Delivery?, now: Time) -> Cause? {
   require call < bus.duty.calls.size, not bus.duty.ends_trip(call)
 
   // The cause is true, and is the first of those that are.
@@ -77,19 +84,21 @@ pub fn find(bus: Bus, call: Size, at_desk: Report?, now: Time) -> Cause? {
 
   // An older report gets the blame only if the newest would have put the desk right, and a new rule
   // only if it wouldn't have.
-  claim if bus.newest is some(newest) and result is some(cause) {
+  claim if bus.newest is some(newest) and result is some(cause) and cause is not :fast_clock {
     (cause is :older_report) == desk_agrees(bus, newest, call, now)
   }
 
   // No difference is left without a cause.
   claim if result is none and bus.newest is not none and at_desk is some(held) {
-    desk_agrees(bus, held, call, now)
+    desk_agrees(bus, held.report, call, now)
   }
+
+  if at_desk is some(last) and last.report.sent > last.arrives { return :fast_clock }
 
   newest = try bus.newest
   if new_rule(bus, newest, call, now) is some(cause) { return cause }
 
-  held = try at_desk
+  held = try at_desk?.report
   is_newest = (held.sent, held.next, held.delay) == (newest.sent, newest.next, newest.delay)
   if is_newest { none } else { :older_report }
 }

@@ -104,11 +104,11 @@ test "all day, each cause is true of what the bus really did" {
         expect day.left(bus, newest.next) == calls[newest.next].time
         expect by_old is some(shown) and shown.time < time
       }
-      :overdue | :older_report => {}
+      :overdue | :older_report | :fast_clock => {}
     }
   }
 
-  expect causes == Set.of(Cause.all.filter(cause => cause is not :overdue))
+  expect causes == Set.of(Cause.all.filter(cause => cause is not :overdue | :fast_clock))
 }
 
 // Two buses on their first three trips, which say things that no made-up bus would.

@@ -33,6 +33,7 @@ table explanation(cause: Cause) -> Str {
   :early_start   => "was early, and had to wait to start"
   :overdue       => "was later than it said"
   :older_report  => "had an old report arrive late"
+  :fast_clock    => "had a report dated in the future"
 }
 
 fn sign_text(line: sign.Line) -> Text {
@@ -101,8 +102,8 @@ pub fn causes(histories: [History]) -> Text {
   for cause in Cause.all {
     of_cause = found.filter(one => one.dispute.cause == cause)
 
-    // A made-up bus never understates its delay, so this row would be empty every day.
-    if cause is :overdue and of_cause.is_empty() { continue }
+    // No made-up bus does either of these, so their rows would be empty on every made-up day.
+    if cause is :overdue | :fast_clock and of_cause.is_empty() { continue }
     rows.push(totals_row(cause.title, of_cause))
   }
 

@@ -12,6 +12,7 @@ pub type Shadow {
   pub readonly town: Timetable,
   pub readonly histories: List<History>,  // One for each stop.
   desk: Desk,
+  arrivals: List<Time>,  // When each bus's last report arrived, which the desk doesn't keep.
   fleet: Fleet,
 }
 
@@ -23,7 +24,8 @@ pub fn Shadow.new() -> Shadow {
   town = desk.timetable()
   fleet = Fleet.new(town)
   histories = town.stops.map(_ => History.new())
-  Shadow { town, histories, desk, fleet }
+  arrivals = town.duties.map(_ => Time(0))
+  Shadow { town, histories, desk, arrivals, fleet }
 }
 
 // Plays the day through, and shows `watch` the boards each time that they're redrawn.
@@ -43,9 +45,10 @@ pub fn Shadow.play(edit self, day: Day, watch: fn(Time, Boards)) {
 
 fn Shadow.deliver(edit self, delivery: Delivery) {
   @desk.receive(delivery.report)
+  @arrivals[delivery.report.bus] = delivery.arrives
   match @fleet.receive(delivery.report, delivery.arrives) {
-    :kept | :outdated => {}
-    :from_the_future | :impossible => panic("a made-up day's reports are all possible")
+    :kept | :outdated | :from_the_future => {}
+    :impossible => panic("a day's reports are all possible")
   }
 }
 
@@ -66,7 +69,8 @@ fn Shadow.compare(edit self, boards: Boards, now: Time) {
   for stop, new_board in boards.by_new {
     old_board = boards.by_old[stop]
     Departure { bus, call, .. } = sign.disputed(@town, old_board, new_board, now) else continue
-    why = cause.find(@fleet.buses[bus], call, @desk.last_report(bus), now)
+    at_desk = @desk.last_report(bus).map(report => Delivery { arrives: @arrivals[bus], report })
+    why = cause.find(@fleet.buses[bus], call, at_desk, now)
       else panic("the two sides differ in a way that has no known cause")
 
     @histories[stop].record(

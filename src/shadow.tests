@@ -109,6 +109,24 @@ test "a bus that will turn back is disputed at the turn and beyond it" {
   expect found(hospital, until: 22, deliveries) == [(:turned_early, 5, 1020, 300)]
 }
 
+test "a report from the future is disputed until the next one, even after its date has come" {
+  fast = Delivery { arrives: six, report: Report { ..leaving_harbor, sent: six + each(1, 60) } }
+  expect found(fish_market, until: 6, [fast] + repeated(4, 6, leaving_harbor))
+    == [(:fast_clock, 1, 0, 240)]
+}
+
+test "a fast clock is blamed ahead of a skip, for as long as the desk holds its report" {
+  skipping = Report { ..leaving_harbor, skips: [1] }
+  fast = Delivery { arrives: six + minute, report: Report { ..leaving_harbor, sent: six + hour } }
+  expect found(fish_market, until: 3, [on_time(skipping), fast] + repeated(2, 3, skipping))
+    == [(:skipped_stop, 1, 0, 60), (:fast_clock, 1, 60, 60), (:skipped_stop, 1, 120, 60)]
+}
+
+test "one bus's fast clock isn't blamed for another bus" {
+  fast = Delivery { arrives: six, report: Report { bus: 3, sent: six + hour, next: 0 } }
+  expect found(fish_market, until: 3, [on_time(leaving_harbor), fast]) == [(:silent, 1, 135, 45)]
+}
+
 test "all day, a redraw is in one difference if the signs read differently, and else in none" {
   var shadow = Shadow.new()
   town = copy shadow.town
