@@ -1,10 +1,12 @@
 // shadow [--seed N] [--stop NAME] [--longest N]
+// shadow [--seed N] --print-log
 //
 // Gives a made-up day to the old desk and to the new predictions, and prints where they differ.
 import cli
 import io
 import system
 import ./differences { Difference }
+import ./log_writer
 import ./made_up_day
 import ./printout
 import ./score { Score }
@@ -16,7 +18,10 @@ data Options {
   seed: Int = 1,    // which day to make up
   stop: Text?,      // list only this stop's differences
   longest: Count?,  // list only the N longest differences, longest first
+  print_log: Bool,  // print only the made-up day, as a log
 }
+  where not print_log or (stop is none and longest is none),
+    "--print-log takes no option but --seed"
 
 type Count = Int where it >= 0, "can't be negative"
 
@@ -57,6 +62,11 @@ fn run(options: Options) {
   }
 
   day = made_up_day.make(trial.town, options.seed)
+  if options.print_log {
+    io.with_stdout(add => add(log_writer.write(trial.town, day)))
+    return
+  }
+
   var old_score = Score {}, new_score = Score {}
   trial.play(day, (now, boards) => {
     old_score.mark(boards.by_old, day.pickups, now)

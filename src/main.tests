@@ -61,3 +61,18 @@ test "a bad number is refused" {
   Env.arguments = each(["--longest", "-1"], ["--seed", "x"])
   expect main() == 2 and Stdout.out == ""
 }
+
+test "--print-log prints the made-up day, and nothing else" {
+  Env.arguments = ["--print-log", "--seed", "2"]
+  expect main() == 0
+  shadow = Shadow.new()
+  town = shadow.town
+  expect Stdout.out == log_writer.write(town, made_up_day.make(town, 2))
+  expect Stdout.out.starts_with("hours 05:55 ")
+}
+
+test "--print-log takes no option but --seed" {
+  Env.arguments = each(["--print-log", "--stop", "Harbor"], ["--print-log", "--longest", "1"])
+  expect main() == 2 and Stdout.out == ""
+  expect Log.lines.any(line => line.contains("--print-log takes no option but --seed"))
+}
