@@ -1,32 +1,36 @@
-// shadow [--seed N] [--stop NAME] [--longest N]
+// shadow [--seed N | --log FILE] [--stop NAME] [--longest N]
 // shadow [--seed N] --print-log
 //
-// Gives a made-up day to the old desk and to the new predictions, and prints where they differ.
+// Gives a day's reports to the old desk and to the new predictions, and prints where they differ.
 import cli
 import io
 import system
+import ./desk_log { DeskLog }
 import ./differences { Difference }
 import ./log_writer
 import ./made_up_day
 import ./printout
 import ./score { Score }
 import ./shadow { Shadow }
+import ./timetable { Timetable }
 
-// Plays a made-up day through the old departure board and the new one, and prints each difference
-// that a waiting passenger would have seen.
+// Plays a made-up day or a log through the old departure board and the new one, and prints each
+// difference that a waiting passenger would have seen.
 data Options {
-  seed: Int = 1,    // which day to make up
+  seed: Int?,       // which day to make up (1 by default)
+  log: cli.File?,   // play this log instead
   stop: Text?,      // list only this stop's differences
   longest: Count?,  // list only the N longest differences, longest first
   print_log: Bool,  // print only the made-up day, as a log
 }
-  where not print_log or (stop is none and longest is none),
-    "--print-log takes no option but --seed"
+  where not print_log or (log is none and stop is none and longest is none),
+    "--print-log takes no option but --seed",
+    log is none or seed is none, "--log can't be used with --seed"
 
 type Count = Int where it >= 0, "can't be negative"
 
 Options is cli.Cli {
-  seed as "--seed N", stop as "--stop NAME", longest as "--longest N"
+  seed as "--seed N", log as "--log FILE", stop as "--stop NAME", longest as "--longest N"
 }
 
 // The differences that were asked for, each with its stop.
@@ -53,6 +57,41 @@ fn find_stop(stops: [Text], name: Str) -> Size {
   )
 }
 
+// Why the log can't be played. Like a wrong option, it ends the run before anything is printed.
+type BadLog { reason: LogLine }
+
+fn read_log(town: Timetable, path: Path) -> DeskLog {
+  contents = io.reader(path).read_all() catch e { fail BadLog { reason: "{e}" } }
+  desk_log.read(town, contents) catch e {
+    fail BadLog {
+      reason: match e {
+        :malformed(line, mistake) => "line {line}: {mistake.message}"
+        :no_hours => "the log doesn't give its hours"
+      },
+    }
+  }
+}
+
+// Prints the differences that were asked for, and then the totals.
+fn list_differences(edit trial: Shadow, source: DeskLog, only_stop: Size?, longest: Count?) {
+  day = source.day
+  var old_score = Score {}, new_score = Score {}
+  trial.play(day, (now, boards) => {
+    old_score.mark(boards.by_old, day.pickups, now)
+    new_score.mark(boards.by_new, day.pickups, now)
+  })
+
+  io.with_stdout(add => {
+    for (stop, difference) in chosen(trial, only_stop, longest) {
+      add(printout.difference(trial.town, day, stop, difference) + "\n")
+    }
+
+    add(printout.causes(trial.histories))
+    if day.knows_outcomes() { add("\n" + printout.scores(day, old_score, new_score)) }
+    if not source.set_aside.is_empty() { add("\nLines set aside: {source.set_aside.size}\n") }
+  })
+}
+
 fn run(options: Options) {
   var trial = Shadow.new()
   only_stop: Size? = if options.stop is some(name) {
@@ -61,32 +100,28 @@ fn run(options: Options) {
     none
   }
 
-  day = made_up_day.make(trial.town, options.seed)
-  if options.print_log {
-    io.with_stdout(add => add(log_writer.write(trial.town, day)))
-    return
+  source = if options.log is some(file) {
+    read_log(trial.town, file.path())
+  } else {
+    DeskLog { day: made_up_day.make(trial.town, options.seed else 1) }
   }
 
-  var old_score = Score {}, new_score = Score {}
-  trial.play(day, (now, boards) => {
-    old_score.mark(boards.by_old, day.pickups, now)
-    new_score.mark(boards.by_new, day.pickups, now)
-  })
+  for aside in source.set_aside {
+    Log.line("shadow: line {aside.line} is set aside: {aside.misfit.message}")
+  }
 
-  io.with_stdout(add => {
-    for (stop, difference) in chosen(trial, only_stop, options.longest) {
-      add(printout.difference(trial.town, day, stop, difference) + "\n")
-    }
-
-    add(printout.causes(trial.histories) + "\n")
-    add(printout.scores(day, old_score, new_score))
-  })
+  if options.print_log {
+    io.with_stdout(add => add(log_writer.write(trial.town, source.day)))
+  } else {
+    list_differences(edit trial, source, only_stop, options.longest)
+  }
 }
 
 fn main() -> u8 {
   run(cli.read<Options>("shadow")) catch e {
     return match e {
       cli.Error(mistake) => cli.report(mistake)
+      BadLog(bad) => io.report(2, "shadow: {bad.reason}")
       io.Error(reason) => io.report(1, "shadow: the output is incomplete: {reason}")
     }
   }

@@ -72,7 +72,7 @@ test "--print-log prints the made-up day, and nothing else" {
 }
 
 test "--print-log takes no option but --seed" {
-  Env.arguments = each(["--print-log", "--stop", "Harbor"], ["--print-log", "--longest", "1"])
+  Env.arguments = ["--print-log", each("--stop=Harbor", "--longest=1", "--log=day.log")]
   expect main() == 2 and Stdout.out == ""
   expect Log.lines.any(line => line.contains("--print-log takes no option but --seed"))
 }

@@ -70,14 +70,15 @@ pub fn difference(town: Timetable, day: Day, stop: Size, found: Difference) -> T
   dispute = found.dispute
   duty = town.duties[dispute.bus]
   outcome = match day.left(dispute.bus, dispute.call) {
-    some(time) => "It really left at {clock(time)}."
-    none => "It never picked up here."
+    some(time) => " It really left at {clock(time)}."
+    none if day.knows_outcomes() => " It never picked up here."
+    none => ""
   }
 
   "{town.stops[stop]}, {exact_clock(found.from)} to {exact_clock(found.until)}, "
     + "for {length(found.seconds())}\n"
     + "  Bus {duty.bus}, scheduled for {clock(duty.calls[dispute.call].time)}, "
-    + "{explanation(dispute.cause)}. {outcome}\n"
+    + "{explanation(dispute.cause)}.{outcome}\n"
     + side_by_side(["  Old board at {exact_clock(found.widest.at)}"], ["  New board"])
     + side_by_side(
       board_text(town, found.widest.old_board, found),
@@ -113,7 +114,7 @@ pub fn causes(histories: [History]) -> Text {
 
 // How each side did against what the buses really did.
 pub fn scores(day: Day, by_old: Score, by_new: Score) -> Text {
-  departures = day.pickups.size
+  departures = day.pickups_while_open()
   unicode.format_table(
     [
       ["Against what really happened", "Old board", "New board"],

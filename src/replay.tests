@@ -1,0 +1,249 @@
+// Runs the command on logs.
+import system { FakeDisk, FakeEnv, FakeLog, FakeStdin, FakeStdout }
+import ./main
+
+with Env = FakeEnv.new(), Log = FakeLog.new(), Stdout, Console = FakeStdout.new()
+with Fs, Disk, FileInfo, FileControl = FakeDisk.new(), Stdin = FakeStdin.new("")
+
+// Gives the exit code, and leaves just this run's output in Stdout and Log.
+fn run(arguments: [Text]) -> u8 {
+  Stdout.out = []
+  Log.lines = []
+  Env.arguments = copy arguments
+  main.main()
+}
+
+fn replay(log: [u8], options: [Text] = []) -> u8 {
+  Fs.files["day.log"] = copy log
+  run(["--log", "day.log"] + options)
+}
+
+test "a log with pickups is judged against them" {
+  log = """
+    # Bus 101 is ten minutes late into Hospital.
+    hours 08:30 08:34
+    report 08:29:55 101 08:29:50 08:24 600
+    report 08:31:25 101 08:31:20 08:24 600
+    report 08:32:55 101 08:32:50 08:24 600
+    left 08:27:00 101 08:17
+    left 08:36:00 101 08:30
+    left 08:32:00 102 08:32
+
+    """
+
+  expect replay(log, ["--stop", "Hospital"]) == 0
+  expect Stdout.out == """
+    Hospital, 08:30:00 to 08:34:00, for 4m 00s
+      Bus 101, scheduled for 08:30, was still late from an earlier trip. It really left at 08:36.
+        Old board at 08:30:00               New board
+      * 1  Harbor          Due live       * 1  Harbor        6 min live
+        1  Harbor        08:50 scheduled    1  Harbor        08:50 scheduled
+        1  Harbor        09:10 scheduled    1  Harbor        09:10 scheduled
+
+    Cause, at all stops  Differences   In all  Longest
+    silent bus                     0       0s        -
+    skipped stop                   0       0s        -
+    early turnaround               0       0s        -
+    carried delay                  5  20m 00s   4m 00s
+    early start                    0       0s        -
+    older report                   0       0s        -
+    all causes                     5  20m 00s   4m 00s
+
+    Against what really happened            Old board  New board
+    buses shown as Due that didn't come             1          0
+    time that they were shown so               4m 00s         0s
+    buses that left while not on the board          0          0
+
+    """
+
+  expect Log.lines.is_empty()
+}
+
+test "a log may be in any order, and needn't say what really happened" {
+  log = """
+    report 08:07:10 101 08:05:30 08:06 0
+
+    report 08:07:45 101 08:07:40 08:12 0
+    report 08:06:35 101 08:06:30 08:12 0
+    report 08:07:50 103 08:07:47 08:10 0 skip 08:28
+    hours 08:07 08:09
+
+    """
+
+  expect replay(log.replace("\n", "\r\n"), ["--stop", "Fish Market"]) == 0
+  expect Stdout.out == """
+    Fish Market, 08:07:15 to 08:07:45, for 30s
+      Bus 101, scheduled for 08:06, had an old report arrive late.
+        Old board at 08:07:15               New board
+      * 1  Hospital        Due live         1  Harbor        08:08 scheduled
+        1  Harbor        08:08 scheduled    1  Hospital      08:26 scheduled
+        1  Hospital      08:26 scheduled    1  Harbor        08:28 scheduled
+
+    Fish Market, 08:08:00 to 08:09:00, for 1m 00s
+      Bus 103, scheduled for 08:28, was going to skip this stop.
+        Old board at 08:08:00               New board
+        1  Harbor        08:08 scheduled    1  Harbor        08:08 scheduled
+        1  Hospital      08:26 scheduled    1  Hospital      08:26 scheduled
+      * 1  Harbor       20 min live         1  Hospital     38 min live
+
+    Cause, at all stops  Differences  In all  Longest
+    silent bus                     0      0s        -
+    skipped stop                   1  1m 00s   1m 00s
+    early turnaround               0      0s        -
+    carried delay                  0      0s        -
+    early start                    0      0s        -
+    older report                   1     30s      30s
+    all causes                     2  1m 30s   1m 00s
+
+    """
+}
+
+test "lines that don't fit the timetable are set aside, named and counted" {
+  log = """
+    hours 08:20 08:21
+    report 08:19:58 101 08:19:55 08:12 600 turn 08:17
+    report 08:20:10 999 08:20:05 08:12 0
+    report 08:20:20 101 08:20:15 08:13 0
+    report 08:20:30 101 08:20:25 08:24 0 turn 08:17
+    left 08:20:40 101 08:24
+
+    """
+
+  expect replay(log, ["--stop", "Town Hall"]) == 0
+  expect Stdout.out == """
+    Town Hall, 08:20:00 to 08:21:00, for 1m 00s
+      Bus 101, scheduled for 08:12, was turning back early.
+        Old board at 08:20:00               New board
+      * 1  Hospital      2 min live       * 1  Station       2 min live
+        1  Harbor        08:22 scheduled    1  Harbor        08:22 scheduled
+        2  University    08:28 scheduled    2  University    08:28 scheduled
+
+    Cause, at all stops  Differences  In all  Longest
+    silent bus                     0      0s        -
+    skipped stop                   0      0s        -
+    early turnaround               3  3m 00s   1m 00s
+    carried delay                  0      0s        -
+    early start                    0      0s        -
+    older report                   0      0s        -
+    all causes                     3  3m 00s   1m 00s
+
+    Lines set aside: 4
+
+    """
+
+  expect Log.lines == [
+    "shadow: line 3 is set aside: the timetable has no such bus",
+    "shadow: line 4 is set aside: the bus has no call at that time",
+    "shadow: line 5 is set aside: the bus can't make that turn",
+    "shadow: line 6 is set aside: a bus doesn't pick up where its trip ends",
+  ]
+}
+
+test "a report from the future is a fast clock" {
+  log = """
+    hours 09:00 09:01
+    report 09:00:15 701 09:05:15 09:05 0
+    report 09:00:40 701 09:00:38 09:05 0
+
+    """
+
+  expect replay(log, ["--stop", "Stadium"]) == 0
+  expect Stdout.out == """
+    Stadium, 09:00:15 to 09:00:45, for 30s
+      Bus 701, scheduled for 09:42, had a report dated in the future.
+        Old board at 09:00:15               New board
+        7  Orchard Park  09:12 scheduled    7  Orchard Park  09:12 scheduled
+      * 7  Orchard Park 42 min live       * 7  Orchard Park  09:42 scheduled
+        7  Orchard Park  10:12 scheduled    7  Orchard Park  10:12 scheduled
+
+    Cause, at all stops  Differences  In all  Longest
+    silent bus                     0      0s        -
+    skipped stop                   0      0s        -
+    early turnaround               0      0s        -
+    carried delay                  0      0s        -
+    early start                    0      0s        -
+    older report                   0      0s        -
+    fast clock                     3  1m 30s      30s
+    all causes                     3  1m 30s      30s
+
+    """
+}
+
+test "a stuck bus stays Due on both boards" {
+  log = """
+    hours 08:06 08:10
+    report 08:06:00 101 08:05:58 08:06 0
+    report 08:07:30 101 08:07:28 08:06 0
+    report 08:09:00 101 08:08:58 08:06 0
+    left 08:15:00 101 08:06
+
+    """
+
+  expect replay(log, ["--longest", "0"]) == 0
+  expect Stdout.out == """
+    Cause, at all stops  Differences  In all  Longest
+    silent bus                     0      0s        -
+    skipped stop                   0      0s        -
+    early turnaround               0      0s        -
+    carried delay                  0      0s        -
+    early start                    0      0s        -
+    overdue bus                    2  5m 00s   2m 30s
+    older report                   0      0s        -
+    all causes                     2  5m 00s   2m 30s
+
+    Against what really happened            Old board  New board
+    buses shown as Due that didn't come             1          1
+    time that they were shown so               4m 00s     4m 00s
+    buses that left while not on the board          0          0
+
+    """
+}
+
+test "a pickup counts as missed only if it's after the start, and no later than the end" {
+  (time, missed) = each(("08:00:00", 0), ("08:00:01", 1), ("08:01:00", 1), ("08:01:01", 0))
+  expect replay("hours 08:00 08:01\nleft {time} 101 07:06") == 0
+  expect Stdout.out.ends_with("not on the board          {missed}          {missed}\n")
+}
+
+test "once a log has a pickup, a bus with none never picked up" {
+  log = "hours 08:00 08:01\nreport 08:00:00 101 08:00:00 08:06 0 skip 08:06\n"
+  expect replay(log + "left 06:00:00 101 06:00") == 0
+  expect Stdout.out.contains("was going to skip this stop. It never picked up here.\n")
+}
+
+test "a log that can't be used prints nothing, and names only its first bad line" {
+  (log, why) = each(
+    (
+      "hours 08:00 08:05\n# The next line has no delay.\nreport 08:02:00 101 08:01:57 08:06\n",
+      "line 3: expected report ARRIVED BUS SENT NEXT DELAY",
+    ),
+    (
+      "hours 08:00 08:05\nleft 08:00:00 999 08:00\nhours 08:00 08:05\noops",
+      "line 3: the hours were already given",
+    ),
+    ("left 08:00:00 999 08:00", "the log doesn't give its hours"),
+  )
+
+  expect replay(log) == 2 and Stdout.out == ""
+  expect Log.lines == ["shadow: {why}"]
+}
+
+test "a file that can't be read is refused" {
+  expect run(["--log", "gone.log"]) == 2 and Stdout.out == ""
+  expect Log.lines == [`shadow: "gone.log": no such file or folder`]
+}
+
+test "--log can't be used with --seed, even the usual one" {
+  expect replay("hours 08:00 08:01", ["--seed", "1"]) == 2 and Stdout.out == ""
+  expect Log.lines.any(line => line.contains("--log can't be used with --seed"))
+}
+
+test "replaying a made-up day's log prints what that day prints" {
+  set_time_limit(120s)
+  expect run(["--seed", "3"]) == 0
+  printed = copy Stdout.out
+  expect run(["--seed", "3", "--print-log"]) == 0
+  log = copy Stdout.out
+  expect replay(log) == 0
+  expect Stdout.out == printed and Log.lines.is_empty()
+}
