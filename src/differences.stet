@@ -64,6 +64,14 @@ pub fn History.new() -> History {
   History {}
 }
 
+// The difference that was going on at this moment.
+pub fn History.at(self, moment: Time) -> Difference? {
+  claim (result is not none) == @covers(moment)
+  claim if result is some(one) { @differences.has(one) and one.from <= moment < one.until }
+
+  @differences.first_where(one => one.from <= moment < one.until)
+}
+
 // Records a redraw at which the boards differed.
 pub fn History.record(edit self, dispute: Dispute, take seen: Snapshot) {
   require @differences.last() is not some(last) or last.until <= seen.at

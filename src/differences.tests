@@ -19,6 +19,16 @@ test "a difference lasts until the boards agree, or differ over something else" 
   expect stretches([one, one, another, one]) == [(0, 30), (30, 15), (45, 15)]
 }
 
+test "a difference is going on from its first second until just before its end" {
+  var history = History.new()
+  for (at, dispute) in [(15, one), (30, another)] {
+    history.record(dispute, Snapshot { at, old_board: [], new_board: [] })
+  }
+
+  expect [14, 15, 29, 30, 44, 45].map(moment => history.at(moment)?.dispute)
+    == [none, one, one, another, another, none]
+}
+
 test "a difference keeps the boards from when they were first furthest apart" {
   by_old = Departure { bus: 0, call: 1, stop: 1, destination: 3, time: 5 * minute, is_live: true }
   var history = History.new()

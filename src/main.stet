@@ -1,18 +1,21 @@
 // shadow [--seed N | --log FILE] [--stop NAME] [--longest N]
+// shadow [--seed N | --log FILE] --stop NAME --at HH:MM:SS
 // shadow [--seed N] --print-log
 //
 // Gives a day's reports to the old desk and to the new predictions, and prints where they differ.
 import cli
 import io
 import system
+import ./day { Day }
 import ./desk_log { DeskLog }
 import ./differences { Difference }
+import ./log_line
 import ./log_writer
 import ./made_up_day
 import ./printout
 import ./score { Score }
 import ./shadow { Shadow }
-import ./timetable { Timetable }
+import ./timetable { Time, Timetable }
 
 // Plays a made-up day or a log through the old departure board and the new one, and prints each
 // difference that a waiting passenger would have seen.
@@ -21,16 +24,23 @@ data Options {
   log: cli.File?,   // play this log instead
   stop: Text?,      // list only this stop's differences
   longest: Count?,  // list only the N longest differences, longest first
+  at: Text?,        // print only the stop's two boards at this time
   print_log: Bool,  // print only the made-up day, as a log
 }
-  where not print_log or (log is none and stop is none and longest is none),
+  where not print_log or (log is none and stop is none and longest is none and at is none),
     "--print-log takes no option but --seed",
-    log is none or seed is none, "--log can't be used with --seed"
+    log is none or seed is none, "--log can't be used with --seed",
+    at is none or stop is not none, "--at needs --stop",
+    at is none or longest is none, "--at can't be used with --longest"
 
 type Count = Int where it >= 0, "can't be negative"
 
 Options is cli.Cli {
-  seed as "--seed N", log as "--log FILE", stop as "--stop NAME", longest as "--longest N"
+  seed as "--seed N",
+  log as "--log FILE",
+  stop as "--stop NAME",
+  longest as "--longest N",
+  at as "--at HH:MM:SS"
 }
 
 // The differences that were asked for, each with its stop.
@@ -54,6 +64,17 @@ fn find_stop(stops: [Text], name: Str) -> Size {
   stops.find_where(stop => stop.equals_no_case_ascii(name)) else fail cli.invalid(
     "shadow",
     "--stop has to be one of {system.unquoted_line(stops.join(", "))}",
+  )
+}
+
+fn find_time(day: Day, text: Str) -> Time {
+  if log_line.second_of(text) is some(time) and day.opens <= time < day.closes { return time }
+  fail cli.invalid(
+    "shadow",
+    system.unquoted_line(
+      "--at has to be a time from {log_writer.to_second(day.opens)}, "
+        + "and before {log_writer.to_second(day.closes)}"
+    ),
   )
 }
 
@@ -92,6 +113,13 @@ fn list_differences(edit trial: Shadow, source: DeskLog, only_stop: Size?, longe
   })
 }
 
+// Prints what one stop showed at one time.
+fn show_stop(edit trial: Shadow, day: Day, stop: Size, time: Time) {
+  seen = trial.play_for_snapshot(day, stop, time)
+  found = trial.histories[stop].at(seen.at)
+  io.with_stdout(add => add(printout.snapshot(trial.town, day, stop, seen, found)))
+}
+
 fn run(options: Options) {
   var trial = Shadow.new()
   only_stop: Size? = if options.stop is some(name) {
@@ -106,12 +134,15 @@ fn run(options: Options) {
     DeskLog { day: made_up_day.make(trial.town, options.seed else 1) }
   }
 
+  at: Time? = if options.at is some(text) { find_time(source.day, text) } else { none }
   for aside in source.set_aside {
     Log.line("shadow: line {aside.line} is set aside: {aside.misfit.message}")
   }
 
   if options.print_log {
     io.with_stdout(add => add(log_writer.write(trial.town, source.day)))
+  } else if at is some(time) {
+    show_stop(edit trial, source.day, only_stop else panic("--at needs --stop"), time)
   } else {
     list_differences(edit trial, source, only_stop, options.longest)
   }

@@ -72,7 +72,33 @@ test "--print-log prints the made-up day, and nothing else" {
 }
 
 test "--print-log takes no option but --seed" {
-  Env.arguments = ["--print-log", each("--stop=Harbor", "--longest=1", "--log=day.log")]
+  Env.arguments = [
+    "--print-log",
+    each("--stop=Harbor", "--longest=1", "--log=day.log", "--at=08:00:00"),
+  ]
   expect main() == 2 and Stdout.out == ""
   expect Log.lines.any(line => line.contains("--print-log takes no option but --seed"))
+}
+
+test "--at prints that redraw's boards, under the whole difference that was going on" {
+  Env.arguments = ["--stop", "Fish Market", "--at", "08:08:20"]
+  expect main() == 0
+  expect Stdout.out == """
+    Fish Market, 07:42:15 to 08:12:15, for 30m 00s
+      Bus 101, scheduled for 08:06, was still late from an earlier trip. It really left at 08:30.
+        Old board at 08:08:15               New board
+      * 1  Hospital        Due live         1  Harbor        5 min live
+        1  Harbor        5 min live       * 1  Hospital     11 min live
+        1  Hospital     18 min live         1  Hospital     19 min live
+
+    """
+}
+
+test "--at needs --stop, and can't be used with --longest" {
+  Env.arguments = ["--at", "08:00:00"]
+  expect main() == 2
+  Env.arguments = ["--at", "08:00:00", "--stop", "Harbor", "--longest", "1"]
+  expect main() == 2 and Stdout.out == ""
+  expect Log.lines.any(line => line.contains("--at needs --stop"))
+  expect Log.lines.any(line => line.contains("--at can't be used with --longest"))
 }

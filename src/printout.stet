@@ -3,7 +3,7 @@ import unicode
 import ./board { Departure }
 import ./cause { Cause }
 import ./day { Day }
-import ./differences { Difference, History }
+import ./differences { Difference, Dispute, History, Snapshot }
 import ./score { Score }
 import ./sign
 import ./timetable { Time, Timetable, hour, minute }
@@ -46,12 +46,12 @@ fn sign_text(line: sign.Line) -> Text {
   "{line.route.pad_end(2)} {line.destination.pad_end(12)} {when}"
 }
 
-// One of a difference's two boards, with a mark on the disputed departure.
-fn board_text(town: Timetable, shown: [Departure], difference: Difference) -> List<Text> {
+// One board, with a mark on any disputed departure.
+fn board_text(town: Timetable, shown: [Departure], now: Time, dispute: Dispute?) -> List<Text> {
   if shown.is_empty() { return ["  No more departures"] }
   shown.map(departure => {
-    mark = if difference.dispute.is_about(departure) { "*" } else { " " }
-    "{mark} {sign_text(sign.line(town, departure, difference.widest.at))}"
+    mark = if dispute is some(blamed) and blamed.is_about(departure) { "*" } else { " " }
+    "{mark} {sign_text(sign.line(town, departure, now))}"
   })
 }
 
@@ -65,8 +65,15 @@ fn side_by_side(left: [Text], right: [Text]) -> Text {
   text
 }
 
-// When and why the boards differed, what really happened, and both boards at their furthest apart.
-pub fn difference(town: Timetable, day: Day, stop: Size, found: Difference) -> Text {
+fn both_boards(town: Timetable, seen: Snapshot, dispute: Dispute?) -> Text {
+  side_by_side(["  Old board at {exact_clock(seen.at)}"], ["  New board"]) + side_by_side(
+    board_text(town, seen.old_board, seen.at, dispute),
+    board_text(town, seen.new_board, seen.at, dispute),
+  )
+}
+
+// When and why the boards differed, and what really happened.
+fn heading(town: Timetable, day: Day, stop: Size, found: Difference) -> Text {
   dispute = found.dispute
   duty = town.duties[dispute.bus]
   outcome = match day.left(dispute.bus, dispute.call) {
@@ -79,11 +86,17 @@ pub fn difference(town: Timetable, day: Day, stop: Size, found: Difference) -> T
     + "for {length(found.seconds())}\n"
     + "  Bus {duty.bus}, scheduled for {clock(duty.calls[dispute.call].time)}, "
     + "{explanation(dispute.cause)}.{outcome}\n"
-    + side_by_side(["  Old board at {exact_clock(found.widest.at)}"], ["  New board"])
-    + side_by_side(
-      board_text(town, found.widest.old_board, found),
-      board_text(town, found.widest.new_board, found),
-    )
+}
+
+// A difference, with both boards at their furthest apart.
+pub fn difference(town: Timetable, day: Day, stop: Size, found: Difference) -> Text {
+  heading(town, day, stop, found) + both_boards(town, found.widest, found.dispute)
+}
+
+// A stop's boards at one redraw, under the difference that was going on then.
+pub fn snapshot(town: Timetable, day: Day, stop: Size, seen: Snapshot, found: Difference?) -> Text {
+  title = found.map(one => heading(town, day, stop, one)) else "{town.stops[stop]}, no difference\n"
+  title + both_boards(town, seen, found?.dispute)
 }
 
 fn totals_row(title: Str, found: [Difference]) -> List<Text> {

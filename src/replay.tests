@@ -247,3 +247,48 @@ test "replaying a made-up day's log prints what that day prints" {
   expect replay(log) == 0
   expect Stdout.out == printed and Log.lines.is_empty()
 }
+
+test "--at says so if the boards didn't differ at the last redraw" {
+  log = """
+    hours 08:00 08:05
+    report 08:02:00 101 08:01:57 08:06 120
+    report 08:02:10 101 08:02:05 08:06 180
+
+    """
+
+  expect replay(log, ["--stop", "fish market", "--at", "08:02:14"]) == 0
+  expect Stdout.out == """
+    Fish Market, no difference
+        Old board at 08:02:00               New board
+        1  Hospital      6 min live         1  Hospital      6 min live
+        1  Harbor        08:08 scheduled    1  Harbor        08:08 scheduled
+        1  Hospital      08:26 scheduled    1  Hospital      08:26 scheduled
+
+    """
+}
+
+test "--at takes any time from the day's start until just before its end" {
+  (time, redraw) =
+    each(("23:59:00", "23:59:00"), ("24:00:15", "00:00:15"), ("24:00:59", "00:00:45"))
+  expect replay("hours 23:59 24:01", ["--stop", "Harbor", "--at", time]) == 0
+  expect Stdout.out == """
+    Harbor, no difference
+        Old board at {redraw}               New board
+        No more departures                  No more departures
+
+    """
+}
+
+test "--at refuses any other time" {
+  time = each("23:58:59", "24:01:00", "00:00:15", "48:00:00", "24:00", "noon", "")
+  expect replay("hours 23:59 24:01", ["--stop", "Harbor", "--at", time]) == 2 and Stdout.out == ""
+  expect Log.lines[0].contains("--at has to be a time from 23:59:00, and before 24:01:00")
+}
+
+test "nothing follows --at's boards, though a line that's set aside is still named" {
+  options: List<Text> = ["--stop", "Harbor", "--at", "08:00:00"]
+  expect replay("hours 08:00 08:01", options) == 0
+  clean = copy Stdout.out
+  expect replay("hours 08:00 08:01\nleft 08:00:00 999 08:00", options) == 0 and Stdout.out == clean
+  expect Log.lines == ["shadow: line 2 is set aside: the timetable has no such bus"]
+}

@@ -43,6 +43,20 @@ pub fn Shadow.play(edit self, day: Day, watch: fn(Time, Boards)) {
   }
 }
 
+// Plays the whole day through, and gives a stop's boards from the last redraw at or before `time`.
+pub fn Shadow.play_for_snapshot(edit self, day: Day, stop: Size, time: Time) -> Snapshot {
+  require day.opens <= time < day.closes
+
+  var seen: Snapshot? = none
+  @play(day, (now, boards) => {
+    if now <= time {
+      seen = Snapshot { at: now, old_board: boards.by_old[stop], new_board: boards.by_new[stop] }
+    }
+  })
+
+  seen else panic("a day opens on a whole minute, and so with a redraw")
+}
+
 fn Shadow.deliver(edit self, delivery: Delivery) {
   @desk.receive(delivery.report)
   @arrivals[delivery.report.bus] = delivery.arrives
