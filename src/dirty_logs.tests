@@ -1,0 +1,127 @@
+// Tries what must hold of any log, on generated ones that say things no made-up bus would.
+import system { FakeDisk, FakeEnv, FakeLog, FakeStdin, FakeStdout }
+import ./desk_log
+import ./log_writer { to_second }
+import ./main
+import ./old_desk { Desk }
+import ./shadow { Shadow }
+import ./timetable { Timetable, hour, minute }
+
+with Env = FakeEnv.new(), Log = FakeLog.new(), Stdout, Console = FakeStdout.new()
+with Fs, Disk, FileInfo, FileControl = FakeDisk.new(), Stdin = FakeStdin.new("")
+
+// The boards are open for four minutes, and reports come from a minute before that.
+const opens = 6 * hour + 20 * minute
+const hours = "hours 06:20 06:24\n"
+
+type Second = Int where 0 <= it < 240
+type Tick = Int where -6 <= it <= 24
+type Age = Int where -3 <= it <= 15      // It's negative if the bus's clock is fast.
+type Position = Int where 0 <= it <= 14  // A call on the first three trips, which have five each.
+type Late = Int where -172800 <= it <= 172800
+type Stop = Int where 0 <= it <= 4
+
+// A report from bus 101 or 102. If `next` is none, the bus is done.
+data Said {
+  is_second_bus: Bool,
+  tick: Tick,
+  age: Age,
+  next: Position?,
+  delay: Late,
+  skips: List<Position>,
+  turn: Position?,
+}
+
+fn Said.bus(self) -> Size {
+  if @is_second_bus { 1 } else { 0 }
+}
+
+fn Said.arrives(self) -> Int { opens + @tick * 10 }
+fn Said.sent(self) -> Int { @arrives() - @age * 10 }
+fn Said.place(self) -> Int { @next else 160 }
+
+fn Said.cuts_out(self, call: Int) -> Bool {
+  @turn is some(last) and last < call < last / 5 * 10 + 9 - last
+}
+
+fn call_name(time: Int) -> Text {
+  "{(time / hour).zero_pad(2)}:{(time / minute % 60).zero_pad(2)}"
+}
+
+fn Said.line(self, town: Timetable) -> Text {
+  duty = town.duties[@bus()]
+  names = duty.calls[..15].map(call => call_name(call.time))
+  next = @next.map(call => copy names[call]) else "done"
+  "report {to_second(@arrives())} {duty.bus} {to_second(@sent())} {next} {@delay}"
+    + @skips.map(call => " skip {names[call]}").join("")
+    + (@turn.map(call => " turn {names[call]}") else "")
+    + "\n"
+}
+
+fn log_of(town: Timetable, said: [Said]) -> Text {
+  hours + said.map(one => one.line(town)).join("")
+}
+
+test "no log makes the new board break a rule" (said: List<Said>) {
+  set_time_limit(120s)
+  var shadow = Shadow.new()
+  found = desk_log.read(shadow.town, log_of(shadow.town, said))
+  possible = said.filter(one => not one.cuts_out(one.place()))
+  expect found.set_aside.size == said.size - possible.size
+
+  shadow.play(found.day, (now, boards) => {
+    all = boards.by_new.flat_map(board => board)
+    for shown in all {
+      heard = possible.filter(one => one.bus() == shown.bus and one.sent() <= one.arrives() <= now)
+      newest = heard.sorted_by(one => (-one.sent(), -one.place(), one.arrives())).first()
+      expect shown.is_live == (newest is some(one) and now - one.sent() <= 120)
+      if newest is some(one) {
+        expect shown.call >= one.place() and not one.skips.any(call => call == shown.call)
+        expect one.turn != shown.call and not one.cuts_out(shown.call)
+      }
+
+      expect all.all(one => one.bus != shown.bus or one.call < shown.call or one.time >= shown.time)
+    }
+  })
+}
+
+fn printed(options: [Text]) -> List<Text> {
+  Stdout.out = []
+  Env.arguments = ["--log", "day.log"] + options
+  expect main.main() == 0
+  Stdout.out.lines().map(line => line.utf8_lossy())
+}
+
+// Whether this is the first line of a difference that was going on at this time.
+fn is_heading_for(line: Str, time: Str) -> Bool {
+  [_, span, _] = line.split_text(", ").list() else return false
+  (from, some(until)) = span.cut_text(" to ") else return false
+  from <= time < until
+}
+
+test "what --at shows agrees with the listed differences" (
+  said: List<Said>,
+  stop: Stop,
+  second: Second,
+) {
+  set_time_limit(120s)
+  town = Desk.open().timetable()
+  Fs.files["day.log"] = log_of(town, said).into_bytes()
+  time = to_second(opens + second)
+  listed = printed(["--stop", town.stops[stop]])
+  shown = printed(["--stop", town.stops[stop], "--at", time])
+
+  // Each row has the old board's line and then the new one's, and each of those may have a mark.
+  top = shown.find_where(
+    line => line.contains("Old board at {to_second(opens + second / 15 * 15)}")
+  ) else panic("the boards are from another redraw")
+  rows = shown[top + 1..].map(row => row.pad_end(80))
+  is_marked = rows.any(row => row.has('*'))
+  is_alike = rows.all(row => row[4..38].trim() == row[40..].trim())
+
+  if listed.find_where(line => is_heading_for(line, time)) is some(at) {
+    expect shown[..top] == listed[at..at + 2] and is_marked and not is_alike
+  } else {
+    expect shown[..top] == ["{town.stops[stop]}, no difference"] and is_alike and not is_marked
+  }
+}
