@@ -82,8 +82,8 @@ pub fn find(bus: Bus, call: Size, at_desk: Delivery?, now: Time) -> Cause? {
     }
   }
 
-  // An older report gets the blame only if the newest would have put the desk right, and a new rule
-  // only if it wouldn't have.
+  // Short of a fast clock, an older report gets the blame only if the newest would have put the
+  // desk right, and a new rule only if it wouldn't have.
   claim if bus.newest is some(newest) and result is some(cause) and cause is not :fast_clock {
     (cause is :older_report) == desk_agrees(bus, newest, call, now)
   }

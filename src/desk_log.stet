@@ -66,6 +66,24 @@ spec fn is_possible(town: Timetable, report: Report) -> Bool {
 fn delivery(town: Timetable, line: ReportLine) -> Delivery {
   claim if succeeds { is_possible(town, result.report) }
 
+  // The report says just what the line does, so no skip or turn is lost on the way to the board.
+  claim if succeeds {
+    said = result.report
+    calls = town.duties[said.bus].calls
+    town.duties[said.bus].bus == line.bus
+      and (result.arrives, said.sent, said.delay) == (line.arrives, line.sent, line.delay)
+      and calls.get(said.next)?.time == line.next
+      and (every time in line.skips {
+        any call in said.skips { calls[call].time == time }
+      })
+      and (every call in said.skips { line.skips.has(calls[call].time) })
+      and if said.turn is some(turn) {
+        calls[turn.last].time == line.turn
+      } else {
+        line.turn is none
+      }
+  }
+
   bus = find_bus(town, line.bus)
   duty = town.duties[bus]
   next = if line.next is some(time) { find_call(duty, time) } else { duty.calls.size }
