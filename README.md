@@ -1,6 +1,7 @@
 # Departure board in shadow
-Plays a made-up day of bus reports through an information desk's older Go module and through new
-predictions, and prints each time that a waiting passenger would have seen two different boards.
+Plays a day of bus reports, made up or from a log, through an information desk's older Go module and
+through new predictions, and prints each time that a waiting passenger would have seen two different
+boards.
 
 The Go module, in desk/, holds the timetable and each vehicle's last report. The new predictions
 read their timetable from it. They carry a delay into the bus's next trips, follow diversions and
@@ -47,10 +48,62 @@ that leaves it out is judged by what it has on that line.
 A bus "didn't come" if it was shown as Due, and didn't pick up there within two minutes either side.
 The totals always cover the whole town.
 
-It exits with 0 however many differences it finds, 2 for a wrong option, and 1 if its printout
-couldn't be written. A pipe that closes early, as with `| head`, ends it quietly with 141.
+It exits with 0 however many differences it finds, 2 for a wrong option or a log that it can't use,
+and 1 if its printout couldn't be written. A pipe that closes early, as with `| head`, ends it
+quietly with 141.
+
+## Playing a log
+    tmp/main --log day.log                       # with --stop or --longest, but not --seed
+    tmp/main --seed 2 --print-log > day.log      # a made-up day, as a log
+
+A log is played on the same timetable. Its lines come in any order, and may end in CRLF. Blank ones
+and those that start with `#` are ignored. Hours run from 00 to 47, and a call is named by its bus's
+scheduled time there.
+
+    hours 08:00 08:30
+    report 08:00:04 101 08:00:00 08:06 240 skip 08:12 turn 08:17
+    left 08:10:05 101 08:06
+
+- `hours FROM UNTIL` comes exactly once. Boards are redrawn from FROM, stopping before UNTIL.
+- `report ARRIVED BUS SENT NEXT DELAY`. NEXT is the first call that the bus hasn't left, or `done`.
+  DELAY is in seconds, negative if early, and two days at most. Any number of `skip CALL` may
+  follow, then at most one `turn CALL`, where the bus turns back and joins its next trip. Reports
+  are heard in order of arrival, with ties in the file's order, even those from before FROM.
+- `left TIME BUS CALL` says when the bus really picked up. If any are kept, they're taken as
+  complete, though "buses that left while not on the board" counts only those after FROM and no
+  later than UNTIL. With none, nothing is printed about what really happened.
+
+A line is set aside if it names a bus or a call that the timetable lacks, a turn that can't be made,
+or a pickup that's at a trip's end or was already given. Neither board sees it. Each is named on
+standard error, and the printout ends with their count.
+
+A report that was sent after it arrived is believed by the old desk, and ignored by the new board.
+While the old desk holds one, any difference over that bus is put down to a "fast clock".
+
+A file that can't be read, a malformed line, or a missing or second `hours` prints nothing. Standard
+error says why, and names the first such line.
+
+## What a stop showed at one time
+    tmp/main --stop "Fish Market" --at 08:08:20  # with --log or --seed, but not --longest
+
+This prints only that stop's two boards, from the last redraw at or before that time, which has to
+be within the day. They're headed by the whole difference that was going on, or by "no difference".
+
+    Fish Market, 07:42:15 to 08:12:15, for 30m 00s
+      Bus 101, scheduled for 08:06, was still late from an earlier trip. It really left at 08:30.
+        Old board at 08:08:15               New board
+      * 1  Hospital        Due live         1  Harbor        5 min live
+        1  Harbor        5 min live       * 1  Hospital     11 min live
+        1  Hospital     18 min live         1  Hospital     19 min live
 
 ## What's proved
+Of reading a log, whatever its bytes:
+- Reading it never panics. If it's accepted, its hours run forward, its reports are in order of
+  arrival, and each of them fits its bus's duty.
+- Once a line is split into its fields, a report that's kept has that line's bus, times, next call,
+  delay, skips and turn. A turn at a call that the bus has is refused only if no way of joining the
+  next trip would fit. A later line never changes a pickup.
+
 Of the reports, for any timetable that's in order:
 - A report is kept, whole, exactly when it fits its bus's duty, isn't from the future, and is newer
   than the one that's held. The size of its delay never matters, and it changes no other bus.
@@ -61,8 +114,9 @@ Of the new boards, for any reports:
 - A bus is never shown at a stop that its newest report says it has passed or will skip, including
   those beyond an early turnaround. One that will turn back has the turning stop as its destination.
 - A live time is exactly what the newest report implies. The bus is as late as it says, or as it
-  already was, for the rest of its trip, and starts no trip early. It starts each later trip on time,
-  or two minutes after it ends the one before, whichever is later, and keeps that delay to the end.
+  already was, for the rest of its trip, and starts no trip early. It starts each later trip on
+  time, or two minutes after it ends the one before, whichever is later, and keeps that delay to the
+  end.
 - No live bus is promised sooner than its reported delay allows, on this trip or a later one.
 - Across all the boards at one moment, a bus's times never run backward, and none is in the past.
 - A bus is live exactly when its newest report is at most two minutes old. Otherwise it has its
@@ -82,19 +136,28 @@ Of the comparison, for each redraw:
 - A difference keeps its boards until a redraw's are further apart. If both list the departure, that
   goes by its own two times.
 - The cause that's found for a departure is true of that bus by its reports, and is the first that
-  applies. An older report is blamed only if the old desk holds one other than the newest, and the
-  newest would have put it right. Once both sides hold a report from a bus, no departure of it that
-  they treat differently lacks a cause. Those last two rest on a description of the old desk's rule.
-  That the Go code follows it is only tested, and only on the town's timetable.
+  applies. So it's a fast clock exactly when the old desk's report was sent after it arrived. An
+  older report is blamed only if the old desk holds one other than the newest, and the newest would
+  have put it right. Once both sides hold a report from a bus, no departure of it that they treat
+  differently lacks a cause. Those last two rest on a description of the old desk's rule. That the
+  Go code follows it is only tested, and only on the town's timetable.
+- Asked for a moment, a stop's differences give the one that covers it, and none if none does.
 - The totals against what really happened gain exactly the lines that were falsely Due, and those
   whose bus left before the next redraw. Finding when a bus really left is only tested.
 
-The proofs cover the calls that return, so they don't rule out a panic.
+Apart from reading a log, the proofs cover the calls that return, so they don't rule out a panic.
 
 ## What's only tested, or checked as it runs
-- **The day's loop,** which hands both sides each report, and has every redraw compared, given its
-  causes and marked. Whole days test that each differing redraw is recorded, and that no bus stays
-  on a new board for over two minutes after it really left.
+- **The day's loop,** which hands both sides each report, notes when it arrived, and has every
+  redraw compared, given its causes and marked. Whole days test that each differing redraw is
+  recorded, and that no bus stays on a new board for over two minutes after it really left.
+- **A log's format,** the order of reports that arrive together, and that the right lines are kept
+  and named, have examples.
+- **That a made-up day's log replays as that day.** Generated days read back equal from their logs,
+  and three days' printouts are compared.
+- **That playing a log never panics, and that `--at` agrees with the listed differences.** Both are
+  tried on generated logs, as are the new board's four rules. A script plays a dirty log of 48
+  hours.
 - **Which departure gets the blame when only the order differs,** and how far apart the boards are
   when one of them leaves it out.
 - **That the blame and the cause are recorded as they were found.** Whole days test each cause
@@ -106,5 +169,5 @@ The proofs cover the calls that return, so they don't rule out a panic.
 
 The new boards are also tested against a slow model. That the timetable is in order, and names only
 stops that exist, is checked as it's read from Go. That each difference has a cause is checked as
-it's recorded, and the command panics if one doesn't. It also panics if the made-up day has a report
-that the new board refuses as impossible or from the future.
+it's recorded, and the command panics if one doesn't. It also panics if a made-up day has a report
+that the new board refuses as impossible.
