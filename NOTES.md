@@ -1,10 +1,10 @@
 # Notes
 
 ## Open questions
-- **Should `--at` end with `Lines set aside: COUNT`?** A printout ends with that, but nothing is to
-  follow `--at`'s boards. It's taken not to. The lines are still named on standard error.
-- **Should times after midnight print as a log writes them?** They print as a clock shows them, as
-  they always have. So a difference that's listed at 00:30:00 is asked for by `--at 24:30:00`.
+- **Should a bus whose fast clock is put right be believed at once?** Its next reports can be dated
+  before the one that's held, and then they look just like older ones that arrived late. Rule 3 is
+  taken to win, so the new board passes over them, for a minute at most. A difference that comes of
+  it is put down to an older report.
 
 ## Rules that must always hold
 1. I'm never shown a bus that has already passed my stop, or that will skip it.
@@ -17,6 +17,7 @@
 7. Replaying a made-up day's log prints exactly what that day prints.
 8. No log crashes the program, or makes the new board break one of these rules.
 9. What `--at` shows agrees with the listed differences.
+10. A report that's dated over a minute ahead never changes a new board.
 
 ## Other rules
 - Rules 1 to 5 bind the new board only. The old desk's faults are what's being measured.
@@ -29,7 +30,12 @@
 - Of two things that are wrong on a board at once, only the sooner is listed. So a short difference
   can hide a long one, or cut it in two.
 - The town has no circular route. One in desk/ would need a cause of its own, or the command panics.
-- A report's age runs from when it was sent, and not from when it arrived.
+- A report is dated ahead if its SENT is after its ARRIVED. The new board believes one that's up to
+  60 seconds ahead, 60 included. Beyond that it's dated in the future.
+- A report speaks for the second when it was sent, or for the second when it arrived if it's dated
+  ahead. Its age runs from then, and it says that the bus hadn't left NEXT by then.
+- Which of two reports is newer goes by SENT, even if they're dated ahead. So a second copy of a
+  report doesn't keep its bus live for longer.
 - Of two reports sent in the same second, the one from further along counts as newer. If
   they're from the same place too, the first to arrive stays.
 - The new board ignores a report that's dated in the future, or that doesn't fit the bus's duty.
@@ -47,12 +53,16 @@
 - Buses that are due in the same second are listed in the timetable's order.
 - A made-up day ends when the last bus finishes, rounded up to a minute. A difference that's still
   going on when a day ends is printed as ending then.
-- A report is dated in the future if it was sent after it arrived, and stays so once that time has
-  gone by. Until the old desk gets another from that bus, any difference over it is a "fast clock".
+- A report that's dated in the future stays so once that time has gone by. Until the old desk gets
+  another from that bus, any difference over it is a "fast clock". One that's up to a minute ahead
+  never is.
 - Any other difference is put down to an older report only if the old desk would have been right
   about that departure with the newest. Otherwise it gets the first that applies of: a skip, a turn,
   silence, a carried delay, an early start, and a bus that's later than it says ("overdue bus").
 - The totals leave out the rows for an overdue bus and a fast clock when they're empty.
+- Nothing follows the boards of `--at`, not even the count of lines set aside.
+- Times after midnight print as a clock shows them. So a difference that's listed at 00:30:00 is
+  asked for by `--at 24:30:00`.
 - In a log, each part of a time has two digits. `hours` and a call have no seconds, and every other
   time has them. A delay has no plus sign, and one of over two days, late or early, is malformed.
 - Any number of spaces separate a log's fields, but a tab doesn't. A line may be indented, even a
