@@ -1,5 +1,6 @@
-// What the new board knows of one bus: its duty, and its newest report.
+// What the new board knows of one bus: its duty, and its newest report with when that arrived.
 import ./board { Departure }
+import ./day { Delivery }
 import ./forecast
 import ./reports { Report }
 import ./timetable { Duty, Time, minute }
@@ -7,8 +8,8 @@ import ./timetable { Duty, Time, minute }
 // A bus reports every 30 seconds, and is silent once its newest report is older than this.
 const silence_limit = 2 * minute
 
-pub type Bus { pub readonly duty: Duty, pub readonly newest: Report? = none }
-  claim @newest is not some(report) or report.is_possible(@duty)
+pub type Bus { pub readonly duty: Duty, pub readonly newest: Delivery? = none }
+  claim @newest is not some(held) or held.report.is_possible(@duty)
 
 pub type Receipt = kept | outdated | from_the_future | impossible
 
@@ -19,7 +20,7 @@ pub fn Bus.new(take duty: Duty) -> Bus { Bus { duty } }
 pub spec fn Bus.must_keep(self, report: Report, now: Int) -> Bool {
   report.is_possible(@duty)
     and report.sent <= now
-    and (@newest is not some(held) or (report.sent, report.next) > (held.sent, held.next))
+    and (@newest?.report is not some(held) or (report.sent, report.next) > (held.sent, held.next))
 }
 
 // This is the only way that a Bus changes.
@@ -27,13 +28,16 @@ pub fn Bus.receive(edit self, report: Report, now: Time) -> Receipt {
   claim (result is :kept) == (old self).must_keep(report, now)
 
   // An older report never replaces a newer one, and a newer one that could be true is always kept.
-  claim if old @newest is some(held) { @newest is some(kept) and kept.sent >= held.sent }
+  claim if old @newest is some(held) {
+    @newest is some(kept) and kept.report.sent >= held.report.sent
+  }
+
   claim if report.sent <= now and report.is_possible(@duty) {
-    @newest is some(kept) and kept.sent >= report.sent
+    @newest is some(kept) and kept.report.sent >= report.sent
   }
 
   claim if result is :kept {
-    @newest == report and report.sent <= now
+    @newest == Delivery { arrives: now, report } and report.sent <= now
   } else {
     @newest == old @newest
   }
@@ -43,21 +47,21 @@ pub fn Bus.receive(edit self, report: Report, now: Time) -> Receipt {
   // A report from a clock that's fast would shut out the true ones, and keep a silent bus live.
   if report.sent > now { return :from_the_future }
   if not report.fits(@duty) { return :impossible }
-  if @newest is some(held) and not report.is_newer_than(held) { return :outdated }
+  if @newest is some(held) and not report.is_newer_than(held.report) { return :outdated }
 
-  @newest = report
+  @newest = Delivery { arrives: now, report }
   :kept
 }
 
 // The age of a report runs from when it was sent, so one that was held up doesn't look fresh.
 pub fn Bus.is_live(self, now: Time) -> Bool {
-  @newest is some(report) and now - report.sent <= silence_limit
+  @newest is some(held) and now - held.report.sent <= silence_limit
 }
 
 // Whether someone could still board at this call. What a bus last said holds after it goes silent.
 fn Bus.picks_up(self, call: Size) -> Bool {
   if @duty.ends_trip(call) { return false }
-  report = @newest else return true
+  report = @newest?.report else return true
   call >= report.next and not report.skips.has(call) and not report.turns_back_by(call)
 }
 
@@ -66,7 +70,7 @@ pub fn Bus.destination(self, call: Size) -> Size {
   claim result == @goes_to(call)
 
   calls = @duty.calls
-  if @newest?.turn is some(turn)
+  if @newest?.report.turn is some(turn)
       and call < turn.last
       and calls[call].trip == calls[turn.last].trip {
     return calls[turn.last].stop
@@ -89,20 +93,20 @@ pub fn Bus.times(self, now: Time) -> List<Int> {
     if not @has_passed_or_will_skip(at) { time == @expected_time(at, now) }
   }
 
-  if @is_live(now) and @newest is some(report) { return forecast.times(@duty, report, now) }
+  if @is_live(now) and @newest is some(held) { return forecast.times(@duty, held, now) }
   @duty.calls.map(call => Int(call.time))
 }
 
 // The rules in a passenger's terms. They're written apart from the code above, which they judge.
 pub spec fn Bus.has_passed_or_will_skip(self, call: Int) -> Bool {
-  @newest is some(report)
+  @newest?.report is some(report)
     and (call < report.next
       or (any skipped in report.skips { skipped == call })
       or (report.turn is some(turn) and turn.last <= call < turn.resume))
 }
 
 pub spec fn Bus.is_silent(self, now: Int) -> Bool {
-  @newest is not some(report) or now > report.sent + 120
+  @newest is not some(held) or now > held.report.sent + 120
 }
 
 pub spec fn Bus.is_still_coming(self, call: Int, now: Int) -> Bool {
@@ -115,8 +119,8 @@ pub spec fn Bus.is_still_coming(self, call: Int, now: Int) -> Bool {
 
 pub spec fn Bus.expected_time(self, call: Int, now: Int) -> Int {
   scheduled = @duty.calls.get(call)?.time else return now
-  if @newest is some(report) and not @is_silent(now) {
-    max(now, scheduled + forecast.lateness(@duty, report, call, now))
+  if @newest is some(held) and not @is_silent(now) {
+    max(now, scheduled + forecast.lateness(@duty, held, call, now))
   } else {
     scheduled
   }
@@ -125,7 +129,7 @@ pub spec fn Bus.expected_time(self, call: Int, now: Int) -> Int {
 // Where the bus will put down someone who boards at this call and stays on.
 pub spec fn Bus.goes_to(self, call: Int) -> Int {
   boarded = @duty.calls.get(call) else return 0
-  if @newest?.turn is some(turn)
+  if @newest?.report.turn is some(turn)
       and @duty.calls.get(turn.last) is some(turning)
       and turning.trip == boarded.trip
       and turn.last > call {
@@ -150,7 +154,7 @@ pub spec fn Bus.may_show(self, shown: Departure, now: Int) -> Bool {
 // trip.
 pub spec fn Bus.could_make(self, shown: Departure) -> Bool {
   calls = @duty.calls
-  report = @newest else return true
+  report = @newest?.report else return true
   if not shown.is_live or shown.call >= calls.size { return true }
   every at in report.next..=shown.call {
     if calls[at].trip == calls[report.next].trip and not report.cuts_out(at) {
@@ -165,15 +169,16 @@ proof fn Bus.shows_what_it_could_make(self, shown: Departure, now: Int) {
 
   claim @could_make(shown)
 
-  if shown.is_live and @newest is some(report) {
+  if shown.is_live and @newest is some(held) {
     calls = @duty.calls
+    report = held.report
     prove every at in report.next..=shown.call {
       if calls[at].trip == calls[report.next].trip and not report.cuts_out(at) {
         layover = if calls[at].trip == calls[shown.call].trip { 0 } else { 120 }
         shown.time >= calls[at].time + report.delay + layover
       }
     } by {
-      forecast.delay_is_carried(@duty, report, at, shown.call, now)
+      forecast.delay_is_carried(@duty, held, at, shown.call, now)
     }
   }
 }

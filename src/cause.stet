@@ -36,7 +36,7 @@ spec fn Cause.is_true_of(self, bus: Bus, call: Int, at_desk: Delivery?, now: Int
   }
 
   calls = bus.duty.calls
-  report = bus.newest else return false
+  report = bus.newest?.report else return false
   if self is :older_report {
     return at_desk is some(held) and not says_the_same(held.report, report)
   }
@@ -85,7 +85,7 @@ pub fn find(bus: Bus, call: Size, at_desk: Delivery?, now: Time) -> Cause? {
   // Short of a fast clock, an older report gets the blame only if the newest would have put the
   // desk right, and a new rule only if it wouldn't have.
   claim if bus.newest is some(newest) and result is some(cause) and cause is not :fast_clock {
-    (cause is :older_report) == desk_agrees(bus, newest, call, now)
+    (cause is :older_report) == desk_agrees(bus, newest.report, call, now)
   }
 
   // No difference is left without a cause.
@@ -99,16 +99,18 @@ pub fn find(bus: Bus, call: Size, at_desk: Delivery?, now: Time) -> Cause? {
   if new_rule(bus, newest, call, now) is some(cause) { return cause }
 
   held = try at_desk?.report
-  is_newest = (held.sent, held.next, held.delay) == (newest.sent, newest.next, newest.delay)
+  kept = newest.report
+  is_newest = (held.sent, held.next, held.delay) == (kept.sent, kept.next, kept.delay)
   if is_newest { none } else { :older_report }
 }
 
 // The rule that would set the two sides apart even if both had the newest report. If there are
 // several, the first one is given.
-fn new_rule(bus: Bus, report: Report, call: Size, now: Time) -> Cause? {
-  proved require bus.newest == report
+fn new_rule(bus: Bus, heard: Delivery, call: Size, now: Time) -> Cause? {
+  proved require bus.newest == heard
 
   calls = bus.duty.calls
+  report = heard.report
   if call < report.next { return none }
   if report.skips.has(call) { return :skipped_stop }
   if report.turns_back_by(call) or bus.destination(call) != calls[call].destination {
@@ -120,11 +122,11 @@ fn new_rule(bus: Bus, report: Report, call: Size, now: Time) -> Cause? {
   time = bus.times(now)[call]
   next = calls[report.next]
   if calls[call].trip > next.trip {
-    proof forecast.later_trips_are_never_early(bus.duty, report, call, now)
+    proof forecast.later_trips_are_never_early(bus.duty, heard, call, now)
     return if time > max(now, calls[call].time) { :carried_delay } else { none }
   }
 
-  proof forecast.delay_lasts_the_trip(bus.duty, report, call, now)
+  proof forecast.delay_lasts_the_trip(bus.duty, heard, call, now)
   if time == max(now, calls[call].time + report.delay) { return none }
   is_starting = bus.duty.starts_trip(report.next) or report.resumes_at(report.next)
   if is_starting and report.delay < 0 and report.sent <= next.time { return :early_start }

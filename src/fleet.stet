@@ -1,6 +1,7 @@
 // The new departure board's view of all the buses.
 import ./board { Departure }
 import ./bus { Bus, Receipt }
+import ./day { Delivery }
 import ./reports { Report }
 import ./timetable { Time, Timetable }
 
@@ -27,35 +28,43 @@ pub fn Fleet.receive(edit self, report: Report, now: Time) -> Receipt {
   claim every at, bus in old @buses {
     @buses[at].duty == bus.duty
       and @buses[at].newest
-        == if at == report.bus and result is :kept { report } else { bus.newest }
+        == if at == report.bus and result is :kept {
+          Delivery { arrives: now, report }
+        } else {
+          bus.newest
+        }
   }
 
   // No bus's report is ever replaced by an older one.
   claim every at, bus in old @buses {
-    if bus.newest is some(held) { @buses[at].newest is some(kept) and kept.sent >= held.sent }
+    if bus.newest is some(held) {
+      @buses[at].newest is some(kept) and kept.report.sent >= held.report.sent
+    }
   }
 
   // A report that could be true is only passed over for one that's at least as new.
   claim if @buses.get(report.bus) is some(bus)
       and report.sent <= now
       and report.is_possible(bus.duty) {
-    bus.newest is some(kept) and kept.sent >= report.sent
+    bus.newest is some(kept) and kept.report.sent >= report.sent
   }
 
   // However late or early a bus says that it is, fresh word of where it is gets through.
   claim if (old @buses).get(report.bus) is some(bus)
       and report.sent == now
-      and (bus.newest is not some(held) or held.sent < now)
+      and (bus.newest is not some(held) or held.report.sent < now)
       and report.next <= bus.duty.calls.size
       and report.skips.is_empty()
       and report.turn is none {
-    @buses[report.bus].newest == report
+    @buses[report.bus].newest == Delivery { arrives: now, report }
   }
 
   // Within one second, a report never brings a bus back to a stop that it had passed.
   claim every at, bus in old @buses {
-    if bus.newest is some(held) and @buses[at].newest is some(kept) and kept.sent == held.sent {
-      kept.next >= held.next
+    if bus.newest is some(held)
+        and @buses[at].newest is some(kept)
+        and kept.report.sent == held.report.sent {
+      kept.report.next >= held.report.next
     }
   }
 

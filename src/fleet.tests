@@ -2,7 +2,7 @@ import ./helpers { shuttle, village }
 import ./reports { Turn }
 import ./timetable { Call, hour, minute }
 
-fn Fleet.newest(self) -> List<Report?> { @buses.map(bus => bus.newest) }
+fn Fleet.newest(self) -> List<Report?> { @buses.map(bus => bus.newest?.report) }
 
 test "an older report doesn't replace a newer one" {
   var fleet = Fleet.new(village())
@@ -17,7 +17,7 @@ test "of two reports sent in the same second, the one from further along is kept
   var fleet = Fleet.new(village())
   first = each(1, 2)
   for next in [first, 3 - first] { _ = fleet.receive(Report { bus: 0, sent: 900, next }, 905) }
-  expect fleet.buses[0].newest?.next == 2
+  expect fleet.buses[0].newest?.report.next == 2
 }
 
 test "of two reports from the same second and the same place, the first to arrive stays" {
@@ -73,7 +73,7 @@ test "the order in which reports arrive doesn't matter" (said: List<(Bool, Few, 
   for report in sent.reversed() { _ = backward.receive(report, 10) }
   expect forward.newest() == backward.newest()
   for report in sent {
-    expect forward.buses[report.bus].newest is some(held) and held.sent >= report.sent
+    expect forward.buses[report.bus].newest is some(held) and held.report.sent >= report.sent
   }
 }
 

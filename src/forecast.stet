@@ -1,5 +1,5 @@
 // Works out from one report when a bus will be at each of its calls.
-import ./reports { Report }
+import ./day { Delivery }
 import ./timetable { Duty, Time, minute }
 
 // The least time that a driver needs between ending one trip and starting the next.
@@ -7,15 +7,15 @@ pub const turnaround = 2 * minute
 
 // Gives a time for each of the duty's calls. One that the bus has passed, or that a turn cuts out,
 // just repeats the time before it, starting from `now`.
-pub fn times(duty: Duty, report: Report, now: Time) -> List<Int> {
+pub fn times(duty: Duty, heard: Delivery, now: Time) -> List<Int> {
   claim result.size == duty.calls.size
   claim every time in result { time >= now }
 
   // Each call that the bus will make is as late as the report implies.
-  claim if report.is_possible(duty) {
-    every at in report.next..result.size {
-      if report.turn is not some(turn) or at <= turn.last or at >= turn.resume {
-        result[at] == max(now, duty.calls[at].time + lateness(duty, report, at, now))
+  claim if heard.report.is_possible(duty) {
+    every at in heard.report.next..result.size {
+      if heard.report.turn is not some(turn) or at <= turn.last or at >= turn.resume {
+        result[at] == max(now, duty.calls[at].time + lateness(duty, heard, at, now))
       }
     }
   }
@@ -26,14 +26,15 @@ pub fn times(duty: Duty, report: Report, now: Time) -> List<Int> {
   }
 
   // No trip is predicted to start early, or before the driver has had time to turn round.
-  claim every at in report.next..result.size {
-    if (duty.starts_trip(at) or report.resumes_at(at)) and not report.cuts_out(at) {
+  claim every at in heard.report.next..result.size {
+    if (duty.starts_trip(at) or heard.report.resumes_at(at)) and not heard.report.cuts_out(at) {
       result[at] >= duty.calls[at].time
-        and (at == report.next
+        and (at == heard.report.next
           or result[at] == max(duty.calls[at].time, result[at - 1] + turnaround))
     }
   }
 
+  report = heard.report
   var expected = List<Int>(), time: Int = now, delay: Int = report.delay
   for at, call in duty.calls {
     invariant if report.is_possible(duty) {
@@ -46,7 +47,7 @@ pub fn times(duty: Duty, report: Report, now: Time) -> List<Int> {
       if at <= report.next {
         time == now and delay == report.delay
       } else {
-        delay == lateness(duty, report, last, now)
+        delay == lateness(duty, heard, last, now)
           and time == max(now, duty.calls[last].time + delay)
       }
     }
@@ -73,10 +74,11 @@ pub fn times(duty: Duty, report: Report, now: Time) -> List<Int> {
 
 // How far behind the timetable the bus will be at a call that it has yet to make. This judges
 // `times`, so it shares no helper or constant with it.
-pub spec fn lateness(duty: Duty, report: Report, call: Int, now: Int) -> Int {
+pub spec fn lateness(duty: Duty, heard: Delivery, call: Int, now: Int) -> Int {
   decreases call
 
   calls = duty.calls
+  report = heard.report
   if not (report.next <= call < calls.size) { return 0 }
   before = if report.turn is some(turn) and turn.resume == call { Int(turn.last) } else { call - 1 }
   if before >= call { return 0 }
@@ -87,53 +89,53 @@ pub spec fn lateness(duty: Duty, report: Report, call: Int, now: Int) -> Int {
     return if is_starting { max(late, 0) } else { late }
   }
 
-  late_before = lateness(duty, report, before, now)
+  late_before = lateness(duty, heard, before, now)
   if not is_starting { return late_before }
   max(max(now, calls[before].time + late_before) + 120 - calls[call].time, 0)
 }
 
 // A bus makes up none of its delay within the trip that it's on.
-pub proof fn delay_lasts_the_trip(duty: Duty, report: Report, call: Int, now: Int) {
-  require report.is_possible(duty), report.next <= call < duty.calls.size
-  require duty.calls[call].trip == duty.calls[report.next].trip
+pub proof fn delay_lasts_the_trip(duty: Duty, heard: Delivery, call: Int, now: Int) {
+  require heard.report.is_possible(duty), heard.report.next <= call < duty.calls.size
+  require duty.calls[call].trip == duty.calls[heard.report.next].trip
 
-  claim lateness(duty, report, call, now) == lateness(duty, report, report.next, now)
+  claim lateness(duty, heard, call, now) == lateness(duty, heard, heard.report.next, now)
 
-  if call > report.next { delay_lasts_the_trip(duty, report, call - 1, now) }
+  if call > heard.report.next { delay_lasts_the_trip(duty, heard, call - 1, now) }
 }
 
 // A call on the bus's present trip holds up all that follow it.
-pub proof fn delay_is_carried(duty: Duty, report: Report, from: Int, call: Int, now: Int) {
-  require report.is_possible(duty), report.next <= from <= call < duty.calls.size
-  require duty.calls[from].trip == duty.calls[report.next].trip
-  require not report.cuts_out(from), not report.cuts_out(call)
+pub proof fn delay_is_carried(duty: Duty, heard: Delivery, from: Int, call: Int, now: Int) {
+  require heard.report.is_possible(duty), heard.report.next <= from <= call < duty.calls.size
+  require duty.calls[from].trip == duty.calls[heard.report.next].trip
+  require not heard.report.cuts_out(from), not heard.report.cuts_out(call)
   decreases call
 
   spec layover = if duty.calls[from].trip == duty.calls[call].trip { 0 } else { 120 }
-  claim duty.calls[call].time + lateness(duty, report, call, now)
-    >= duty.calls[from].time + report.delay + layover
+  claim duty.calls[call].time + lateness(duty, heard, call, now)
+    >= duty.calls[from].time + heard.report.delay + layover
 
   if call == from {
-    delay_lasts_the_trip(duty, report, call, now)
+    delay_lasts_the_trip(duty, heard, call, now)
   } else {
-    before = if report.turn is some(turn) and turn.resume == call {
+    before = if heard.report.turn is some(turn) and turn.resume == call {
       Int(turn.last)
     } else {
       call - 1
     }
 
-    delay_is_carried(duty, report, from, before, now)
+    delay_is_carried(duty, heard, from, before, now)
   }
 }
 
 // A bus that's early waits for its time before it starts another trip.
-pub proof fn later_trips_are_never_early(duty: Duty, report: Report, call: Int, now: Int) {
-  require report.is_possible(duty), report.next <= call < duty.calls.size
-  require duty.calls[call].trip != duty.calls[report.next].trip
+pub proof fn later_trips_are_never_early(duty: Duty, heard: Delivery, call: Int, now: Int) {
+  require heard.report.is_possible(duty), heard.report.next <= call < duty.calls.size
+  require duty.calls[call].trip != duty.calls[heard.report.next].trip
 
-  claim lateness(duty, report, call, now) >= 0
+  claim lateness(duty, heard, call, now) >= 0
 
   if duty.calls[call - 1].trip == duty.calls[call].trip {
-    later_trips_are_never_early(duty, report, call - 1, now)
+    later_trips_are_never_early(duty, heard, call - 1, now)
   }
 }

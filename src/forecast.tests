@@ -1,10 +1,11 @@
 import ./helpers { shuttle }
-import ./reports { Turn }
+import ./reports { Report, Turn }
 
 // The shuttle's times in minutes, from its next call on, as they stand when the report is sent.
 fn minutes(sent: Int, next: Size, late: Int, turn: Turn? = none) -> List<Int> {
   report = Report { bus: 0, sent: sent * minute, next, delay: late * minute, turn }
-  times(shuttle(), report, report.sent)[next..].map(time => time / minute)
+  heard = Delivery { arrives: report.sent, report }
+  times(shuttle(), heard, report.sent)[next..].map(time => time / minute)
 }
 
 test "a bus that's on time keeps to the timetable" {
@@ -41,5 +42,6 @@ test "a bus that's overdue is late, even if it says that it isn't" {
 
 test "no time is in the past" {
   report = Report { bus: 0, sent: 56 * minute, next: 9 }
-  expect times(shuttle(), report, 58 * minute)[9..] == [58 * minute, 62 * minute, 67 * minute]
+  heard = Delivery { arrives: report.sent, report }
+  expect times(shuttle(), heard, 58 * minute)[9..] == [58 * minute, 62 * minute, 67 * minute]
 }
