@@ -15,11 +15,11 @@ pub type Receipt = kept | outdated | from_the_future | impossible
 
 pub fn Bus.new(take duty: Duty) -> Bus { Bus { duty } }
 
-// Whether the report has to replace the one that's held. It has to be possible, not from the
-// future, and either sent later, or sent in the same second from further along.
+// Whether the report has to replace the one that's held. It has to be possible, dated at most a
+// minute ahead, and either sent later, or sent in the same second from further along.
 pub spec fn Bus.must_keep(self, report: Report, now: Int) -> Bool {
   report.is_possible(@duty)
-    and report.sent <= now
+    and report.sent <= now + 60
     and (@newest?.report is not some(held) or (report.sent, report.next) > (held.sent, held.next))
 }
 
@@ -32,30 +32,31 @@ pub fn Bus.receive(edit self, report: Report, now: Time) -> Receipt {
     @newest is some(kept) and kept.report.sent >= held.report.sent
   }
 
-  claim if report.sent <= now and report.is_possible(@duty) {
+  claim if report.sent <= now + 60 and report.is_possible(@duty) {
     @newest is some(kept) and kept.report.sent >= report.sent
   }
 
   claim if result is :kept {
-    @newest == Delivery { arrives: now, report } and report.sent <= now
+    @newest == Delivery { arrives: now, report } and report.sent <= now + 60
   } else {
     @newest == old @newest
   }
 
   claim @duty == old @duty
 
-  // A report from a clock that's fast would shut out the true ones, and keep a silent bus live.
-  if report.sent > now { return :from_the_future }
+  // A report from a clock that's far ahead would shut out the true ones until its date came.
+  heard = Delivery { arrives: now, report }
+  if heard.is_from_the_future() { return :from_the_future }
   if not report.fits(@duty) { return :impossible }
   if @newest is some(held) and not report.is_newer_than(held.report) { return :outdated }
 
-  @newest = Delivery { arrives: now, report }
+  @newest = heard
   :kept
 }
 
-// The age of a report runs from when it was sent, so one that was held up doesn't look fresh.
+// Neither a report that was held up nor one that's dated ahead looks fresher than it is.
 pub fn Bus.is_live(self, now: Time) -> Bool {
-  @newest is some(held) and now - held.report.sent <= silence_limit
+  @newest is some(held) and now - held.as_of() <= silence_limit
 }
 
 // Whether someone could still board at this call. What a bus last said holds after it goes silent.
@@ -106,7 +107,7 @@ pub spec fn Bus.has_passed_or_will_skip(self, call: Int) -> Bool {
 }
 
 pub spec fn Bus.is_silent(self, now: Int) -> Bool {
-  @newest is not some(held) or now > held.report.sent + 120
+  @newest is not some(held) or now > held.report.sent + 120 or now > held.arrives + 120
 }
 
 pub spec fn Bus.is_still_coming(self, call: Int, now: Int) -> Bool {

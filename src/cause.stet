@@ -32,11 +32,11 @@ spec fn desk_agrees(bus: Bus, held: Report, call: Int, now: Int) -> Bool {
 // Whether what the printout says for this cause is true of the bus, by its newest report.
 spec fn Cause.is_true_of(self, bus: Bus, call: Int, at_desk: Delivery?, now: Int) -> Bool {
   if self is :fast_clock {
-    return at_desk is some(held) and held.arrives < held.report.sent
+    return at_desk is some(held) and held.arrives + 60 < held.report.sent
   }
 
   calls = bus.duty.calls
-  report = bus.newest?.report else return false
+  Delivery { arrives, report } = bus.newest else return false
   if self is :older_report {
     return at_desk is some(held) and not says_the_same(held.report, report)
   }
@@ -46,6 +46,7 @@ spec fn Cause.is_true_of(self, bus: Bus, call: Int, at_desk: Delivery?, now: Int
   next = calls[report.next]
   is_this_trip = calls[call].trip == next.trip
   time = bus.expected_time(call, now)
+  not_left_by = min(report.sent, arrives)
   is_put_back = is_this_trip and time > max(now, calls[call].time + report.delay)
   match self {
     :skipped_stop => any skipped in report.skips { skipped == call }
@@ -55,11 +56,11 @@ spec fn Cause.is_true_of(self, bus: Bus, call: Int, at_desk: Delivery?, now: Int
     :carried_delay => not is_this_trip and time > max(now, calls[call].time)
     :early_start => is_put_back
       and time == max(now, calls[call].time)
-      and report.sent <= next.time
+      and not_left_by <= next.time
       and (report.next == 0
         or calls[report.next - 1].trip != next.trip
         or report.turn?.resume == report.next)
-    :overdue => is_put_back and report.sent > next.time + report.delay
+    :overdue => is_put_back and not_left_by > next.time + report.delay
     :older_report | :fast_clock => false
   }
 }
@@ -93,7 +94,7 @@ pub fn find(bus: Bus, call: Size, at_desk: Delivery?, now: Time) -> Cause? {
     desk_agrees(bus, held.report, call, now)
   }
 
-  if at_desk is some(last) and last.report.sent > last.arrives { return :fast_clock }
+  if at_desk is some(last) and last.is_from_the_future() { return :fast_clock }
 
   newest = try bus.newest
   if new_rule(bus, newest, call, now) is some(cause) { return cause }
@@ -129,6 +130,6 @@ fn new_rule(bus: Bus, heard: Delivery, call: Size, now: Time) -> Cause? {
   proof forecast.delay_lasts_the_trip(bus.duty, heard, call, now)
   if time == max(now, calls[call].time + report.delay) { return none }
   is_starting = bus.duty.starts_trip(report.next) or report.resumes_at(report.next)
-  if is_starting and report.delay < 0 and report.sent <= next.time { return :early_start }
-  if report.sent > next.time + report.delay { :overdue } else { none }
+  if is_starting and report.delay < 0 and heard.as_of() <= next.time { return :early_start }
+  if heard.as_of() > next.time + report.delay { :overdue } else { none }
 }

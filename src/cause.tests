@@ -113,6 +113,7 @@ test "all day, each cause is true of what the bus really did" {
 
 // Two buses on their first three trips, which say things that no made-up bus would.
 type Tick = Int where 0 <= it <= 8
+type Lag = Int where -2 <= it <= 8  // It's negative if the bus's clock is a little fast.
 type Position = Int where 0 <= it <= 14
 type HalfMinutesLate = Int where -10 <= it <= 60
 type TurningCall = Int where 0 <= it <= 9
@@ -121,7 +122,7 @@ type Start = Int where 0 <= it <= 70
 data Said {
   is_second_bus: Bool,
   sent: Tick,
-  lag: Tick,
+  lag: Lag,
   next: Position,
   late: HalfMinutesLate,
   skip: Position?,

@@ -1,8 +1,16 @@
 // A day to play through both boards, whether it's made up or really happened.
 import ./reports { Report }
-import ./timetable { Time }
+import ./timetable { Time, minute }
+
+// Bus clocks drift, so a report may be dated this long after it arrives, and still be believed.
+const clock_allowance = minute
 
 pub data Delivery { arrives: Time, report: Report }
+
+pub fn Delivery.is_from_the_future(self) -> Bool { @report.sent - @arrives > clock_allowance }
+
+// The second that the report speaks for. Whatever its date, it wasn't made after it arrived.
+pub fn Delivery.as_of(self) -> Time { min(@report.sent, @arrives) }
 
 // When each bus really picked up, by the bus and its call. Neither board is told.
 pub type Pickups = Map<(Int, Int), Time>

@@ -16,7 +16,7 @@ const hours = "hours 06:20 06:24\n"
 
 type Second = Int where 0 <= it < 240
 type Tick = Int where -6 <= it <= 24
-type Age = Int where -3 <= it <= 15      // It's negative if the bus's clock is fast.
+type Age = Int where -9 <= it <= 15      // It's negative if the bus's clock is fast.
 type Position = Int where 0 <= it <= 14  // A call on the first three trips, which have five each.
 type Late = Int where -172800 <= it <= 172800
 type Stop = Int where 0 <= it <= 4
@@ -72,9 +72,10 @@ test "no log makes the new board break a rule" (said: List<Said>) {
   shadow.play(found.day, (now, boards) => {
     all = boards.by_new.flat_map(board => board)
     for shown in all {
-      heard = possible.filter(one => one.bus() == shown.bus and one.sent() <= one.arrives() <= now)
+      heard =
+        possible.filter(one => one.bus() == shown.bus and one.age >= -6 and one.arrives() <= now)
       newest = heard.sorted_by(one => (-one.sent(), -one.place(), one.arrives())).first()
-      expect shown.is_live == (newest is some(one) and now - one.sent() <= 120)
+      expect shown.is_live == (newest is some(one) and now - min(one.sent(), one.arrives()) <= 120)
       if newest is some(one) {
         expect shown.call >= one.place() and not one.skips.any(call => call == shown.call)
         expect one.turn != shown.call and not one.cuts_out(shown.call)

@@ -44,15 +44,16 @@ pub fn Fleet.receive(edit self, report: Report, now: Time) -> Receipt {
 
   // A report that could be true is only passed over for one that's at least as new.
   claim if @buses.get(report.bus) is some(bus)
-      and report.sent <= now
+      and report.sent <= now + 60
       and report.is_possible(bus.duty) {
     bus.newest is some(kept) and kept.report.sent >= report.sent
   }
 
-  // However late or early a bus says that it is, fresh word of where it is gets through.
+  // However late or early a bus says that it is, fresh word of where it is gets through, even if
+  // its clock is a minute fast.
   claim if (old @buses).get(report.bus) is some(bus)
-      and report.sent == now
-      and (bus.newest is not some(held) or held.report.sent < now)
+      and now <= report.sent <= now + 60
+      and (bus.newest is not some(held) or held.report.sent < report.sent)
       and report.next <= bus.duty.calls.size
       and report.skips.is_empty()
       and report.turn is none {

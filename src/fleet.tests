@@ -46,7 +46,7 @@ test "a report that can't be true is refused, and doesn't shut out later ones" {
   var fleet = Fleet.new(village())
   good = Report { bus: 0, sent: 700, next: 1 }
   expect fleet.receive(Report { ..good, bus: 2 }, 700) == :impossible
-  expect fleet.receive(Report { ..good, sent: 701 }, 700) == :from_the_future
+  expect fleet.receive(Report { ..good, sent: 761 }, 700) == :from_the_future
   for report in [
     Report { ..good, next: 13 },
     Report { ..good, skips: [12] },
@@ -61,6 +61,26 @@ test "a report that can't be true is refused, and doesn't shut out later ones" {
 
   expect fleet.newest() == [none, none]
   expect fleet.receive(Report { ..good, turn: Turn { last: 2, resume: 5 } }, 700) == :kept
+}
+
+test "a report that's dated up to a minute ahead is kept, with the date that it gives" {
+  var fleet = Fleet.new(village())
+  report = Report { bus: 0, sent: each(701, 760), next: 1 }
+  expect fleet.receive(report, 700) == :kept
+  expect fleet.newest() == [report, none]
+}
+
+test "of two reports from a fast clock, the one that's dated later is newer" {
+  var fleet = Fleet.new(village())
+  newer = Report { bus: 0, sent: 950, next: 2 }
+  expect fleet.receive(newer, 900) == :kept
+  expect fleet.receive(Report { bus: 0, sent: 920, next: 1 }, each(900, 910, 930)) == :outdated
+  expect fleet.newest() == [newer, none]
+
+  // It may arrive in the same second, and put the bus further back.
+  var corrected = Fleet.new(village())
+  _ = corrected.receive(newer, 900)
+  expect corrected.receive(Report { bus: 0, sent: 951, next: 1 }, 900) == :kept
 }
 
 type Few = Int where 0 <= it <= 3
@@ -158,6 +178,15 @@ test "a report that was held up doesn't make a bus live" {
   var fleet = Fleet.new(village())
   expect fleet.receive(Report { bus: 0, sent: 11 * minute, next: 1 }, 14 * minute) == :kept
   expect fleet.lines(church, 14 * minute)[0] == "A Farm 15"
+}
+
+test "a report that's dated ahead ages from when it first arrived" {
+  var fleet = Fleet.new(village())
+  report = Report { bus: 0, sent: 14 * minute + each(1, 45, 60), next: 1, delay: 3 * minute }
+  expect fleet.receive(report, 14 * minute) == :kept
+  expect fleet.receive(report, 15 * minute) == :outdated
+  expect fleet.lines(school, 16 * minute)[0] == "A Farm 23 live"
+  expect fleet.lines(school, 16 * minute + 1)[0] == "A Farm 20"
 }
 
 test "a turn is followed though the timetable's trip numbers have gaps" {

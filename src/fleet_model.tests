@@ -1,5 +1,6 @@
 // Compares the new boards with a slow model, which calls none of the code that it checks.
 import ./board { Departure }
+import ./day { Delivery }
 import ./fleet { Fleet }
 import ./helpers { village }
 import ./reports { Report, Turn }
@@ -7,7 +8,8 @@ import ./timetable { Call }
 
 // These ranges are small, so that reports often tie or overtake each other.
 type HalfMinutes = Int where 0 <= it <= 160
-type Age = Int where 0 <= it <= 6
+type Age = Int where -3 <= it <= 6  // It's negative if the report is dated ahead of the redraw.
+type Wait = Int where 0 <= it <= 5
 type Position = Int where 0 <= it <= 12
 type MinutesLate = Int where -10 <= it <= 40
 type AnyCall = Int where 0 <= it <= 11
@@ -17,6 +19,7 @@ type WhichBus = Int where 0 <= it <= 1
 data Said {
   bus: WhichBus,
   age: Age,
+  arrived_ago: Wait,
   next: Position,
   late: MinutesLate,
   skips: List<AnyCall>,
@@ -34,8 +37,18 @@ fn Said.report(self, now: Int) -> Report {
   }
 }
 
+fn Said.delivery(self, now: Int) -> Delivery {
+  Delivery { arrives: max(0, now - @arrived_ago * 30), report: @report(now) }
+}
+
+// When a report's age runs from, and when it says that the bus hadn't left its next call.
+fn true_at(heard: Delivery) -> Int {
+  if heard.report.sent > heard.arrives { heard.arrives } else { heard.report.sent }
+}
+
 // How late the bus is at a call, worked out backward to where the bus is. Trips have four calls.
-fn lateness(calls: [Call], report: Report, call: Int, now: Int) -> Int {
+fn lateness(calls: [Call], heard: Delivery, call: Int, now: Int) -> Int {
+  report = heard.report
   turned_from = if report.turn is some(turn) and turn.resume == call {
     Int(turn.last)
   } else {
@@ -45,22 +58,23 @@ fn lateness(calls: [Call], report: Report, call: Int, now: Int) -> Int {
   is_starting = call % 4 == 0 or report.turn?.resume == call
   scheduled = calls[call].time
   if call == report.next {
-    late = max(report.delay, report.sent - scheduled)
+    late = max(report.delay, true_at(heard) - scheduled)
     return if is_starting and late < 0 { 0 } else { late }
   }
 
-  late_before = lateness(calls, report, turned_from, now)
+  late_before = lateness(calls, heard, turned_from, now)
   if not is_starting { return late_before }
   ready = max(now, calls[turned_from].time + late_before) + 120
   if ready > scheduled { ready - scheduled } else { 0 }
 }
 
-fn model_departure(calls: [Call], heard: [Report], bus: Int, call: Int, now: Int) -> Departure? {
+fn model_departure(calls: [Call], heard: [Delivery], bus: Int, call: Int, now: Int) -> Departure? {
   if call % 4 == 3 { return none }
   Call { stop, destination, time, .. } = calls[call]
   var shown = Departure { bus, call, stop, destination, time, is_live: false }
 
-  if heard.sorted_by(report => (-report.sent, -report.next)).first() is some(report) {
+  if heard.sorted_by(one => (-one.report.sent, -one.report.next)).first() is some(newest) {
+    report = newest.report
     if call < report.next or report.skips.has(call) { return none }
     if report.turn is some(turn) {
       if call >= turn.last and call < turn.resume { return none }
@@ -69,9 +83,9 @@ fn model_departure(calls: [Call], heard: [Report], bus: Int, call: Int, now: Int
       }
     }
 
-    if now - report.sent <= 120 {
+    if now - true_at(newest) <= 120 {
       shown.is_live = true
-      shown.time = max(now, time + lateness(calls, report, call, now))
+      shown.time = max(now, time + lateness(calls, newest, call, now))
     }
   }
 
@@ -81,17 +95,17 @@ fn model_departure(calls: [Call], heard: [Report], bus: Int, call: Int, now: Int
 test "the boards agree with a slow model" (said: List<Said>, half_minutes: HalfMinutes) {
   now = half_minutes * 30
   town = village()
-  var fleet = Fleet.new(town), possible = List<Report>()
-  for one in said {
-    report = one.report(now)
-    _ = fleet.receive(report, now)
+  var fleet = Fleet.new(town), possible = List<Delivery>()
+  for delivery in said.map(one => one.delivery(now)).sorted_by(one => one.arrives) {
+    Delivery { arrives, report } = delivery
+    _ = fleet.receive(report, arrives)
     is_past_its_turn = report.turn is some(turn) and turn.last < report.next < turn.resume
-    if not is_past_its_turn { possible.push(report) }
+    if not is_past_its_turn and report.sent <= arrives + 60 { possible.push(delivery) }
   }
 
   var all = List<Departure>()
   for bus, duty in town.duties {
-    heard = possible.filter(report => report.bus == bus)
+    heard = possible.filter(one => one.report.bus == bus)
     for call in 0..12 {
       if model_departure(duty.calls, heard, bus, call, now) is some(shown) { all.push(shown) }
     }

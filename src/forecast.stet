@@ -56,7 +56,7 @@ pub fn times(duty: Duty, heard: Delivery, now: Time) -> List<Int> {
       is_next = at == report.next
 
       // Whatever delay it reports, a bus that hadn't left a call on time is at least that late.
-      if is_next { delay = max(delay, report.sent - call.time) }
+      if is_next { delay = max(delay, heard.as_of() - call.time) }
 
       // A layover absorbs what it can of the delay, and a bus that's early waits for its time.
       if duty.starts_trip(at) or report.resumes_at(at) {
@@ -85,7 +85,7 @@ pub spec fn lateness(duty: Duty, heard: Delivery, call: Int, now: Int) -> Int {
   is_starting = before < 0 or calls[before].trip != calls[call].trip
 
   if call == report.next {
-    late = max(report.delay, report.sent - calls[call].time)
+    late = max(report.delay, min(report.sent, heard.arrives) - calls[call].time)
     return if is_starting { max(late, 0) } else { late }
   }
 

@@ -40,6 +40,13 @@ test "a bus that's overdue is late, even if it says that it isn't" {
   expect minutes(sent: 60, next: 9, late: 0) == [60, 65, 70]
 }
 
+test "a report that's dated ahead makes a bus only as overdue as it was when that arrived" {
+  late = each(0, 1, 30)
+  arrives = 57 * minute + late
+  heard = Delivery { arrives, report: Report { bus: 0, sent: arrives + each(1, 60), next: 9 } }
+  expect times(shuttle(), heard, arrives)[9..] == [arrives, 62 * minute + late, 67 * minute + late]
+}
+
 test "no time is in the past" {
   report = Report { bus: 0, sent: 56 * minute, next: 9 }
   heard = Delivery { arrives: report.sent, report }

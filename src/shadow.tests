@@ -109,8 +109,33 @@ test "a bus that will turn back is disputed at the turn and beyond it" {
   expect found(hospital, until: 22, deliveries) == [(:turned_early, 5, 1020, 300)]
 }
 
+test "the boards agree about a punctual bus whose clock is up to a minute fast" {
+  fast = each(1, 60)
+  deliveries = repeated(0, 6, leaving_harbor)
+    .map(one => Delivery { ..one, report: Report { ..one.report, sent: one.arrives + fast } })
+
+  expect found(each(0..11), until: 6, deliveries).is_empty()
+}
+
+test "a bus that's waiting to start isn't taken for an overdue one because its clock is fast" {
+  arrives = six + 29 * minute + 30
+  early = Report { bus: 0, sent: arrives + minute, next: 5, delay: -2 * minute }
+  expect found(station, until: 30, [Delivery { arrives, report: early }])
+    == [(:early_start, 6, 1770, 30)]
+}
+
+test "a report that's dated ahead isn't undone by an older one, which gets the blame" {
+  passed = Report { bus: 0, sent: six + 6 * minute + 50, next: 2 }
+  older = Report { ..leaving_harbor, sent: passed.sent - 30 }
+  deliveries = [
+    Delivery { arrives: six + 6 * minute, report: passed },
+    Delivery { arrives: six + 6 * minute + 10, report: older },
+  ]
+  expect found(fish_market, until: 7, deliveries) == [(:older_report, 1, 375, 45)]
+}
+
 test "a report from the future is disputed until the next one, even after its date has come" {
-  fast = Delivery { arrives: six, report: Report { ..leaving_harbor, sent: six + each(1, 60) } }
+  fast = Delivery { arrives: six, report: Report { ..leaving_harbor, sent: six + each(61, 120) } }
   expect found(fish_market, until: 6, [fast] + repeated(4, 6, leaving_harbor))
     == [(:fast_clock, 1, 0, 240)]
 }

@@ -35,7 +35,7 @@ awk 'function clock(t) { return sprintf("%02d:%02d:%02d", t / 3600, t / 60 % 60,
     for (i = 0; i < 50000; i++) {
       arrives = int(rand() * 172000) + 400
       printf "report %s %s %s %02d:%s %d turn 21:17\n", clock(arrives), i % 10 ? 101 : 999,
-        clock(arrives + 50 - int(rand() * 400)), 6 + rand() * 15, i % 2 ? "06" : "30",
+        clock(arrives + 150 - int(rand() * 500)), 6 + rand() * 15, i % 2 ? "06" : "30",
         rand() * 345600 - 172800
     }
   }' > long.log
