@@ -1,5 +1,6 @@
 // Tries what must hold of any log, on generated ones that say things no made-up bus would.
 import system { FakeDisk, FakeEnv, FakeLog, FakeStdin, FakeStdout }
+import ./board { Departure }
 import ./desk_log
 import ./log_writer { to_second }
 import ./main
@@ -84,6 +85,19 @@ test "no log makes the new board break a rule" (said: List<Said>) {
       expect all.all(one => one.bus != shown.bus or one.call < shown.call or one.time >= shown.time)
     }
   })
+}
+
+// Every stop's new board, at every redraw.
+fn new_boards(said: [Said]) -> List<List<Departure>> {
+  var shadow = Shadow.new(), drawn = List<List<Departure>>()
+  day = desk_log.read(shadow.town, log_of(shadow.town, said)).day
+  shadow.play(day, (_, boards) => drawn.extend(boards.by_new))
+  drawn
+}
+
+test "a report that's dated over a minute ahead never changes a new board" (said: List<Said>) {
+  set_time_limit(120s)
+  expect new_boards(said) == new_boards(said.filter(one => one.sent() <= one.arrives() + 60))
 }
 
 fn printed(options: [Text]) -> List<Text> {

@@ -15,6 +15,28 @@ cat day.log > pipe &
 "$PROGRAM" --log pipe > replayed
 cmp day replayed
 
+# Seed 1's day, with bus 101's clock put forward by this many seconds.
+with_fast_clock() {
+  "$PROGRAM" --seed 1 --print-log | awk -v fast="$1" '$1 == "report" && $3 == 101 {
+    split($4, part, ":")
+    t = part[1] * 3600 + part[2] * 60 + part[3] + fast
+    $4 = sprintf("%02d:%02d:%02d", t / 3600, t / 60 % 60, t % 60)
+  } { print }' > fast.log
+  "$PROGRAM" --log fast.log --longest 0 > out 2> err
+  test ! -s err
+}
+
+# With a true clock the new board misses 4 buses. Here it's one fewer, since 101's last report before
+# it goes silent at 15:17 now ages from its arrival, which keeps it on the board until it leaves.
+for seconds in 20 60; do
+  with_fast_clock "$seconds"
+  test "$(awk '/^buses that left/ { print $NF }' out)" = 3
+  test "$(grep -c '^fast clock ' out)" = 0
+done
+
+with_fast_clock 90
+grep -q '^fast clock ' out
+
 mkdir folder
 for file in folder missing; do
   code=0
