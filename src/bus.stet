@@ -184,6 +184,18 @@ proof fn Bus.shows_what_it_could_make(self, shown: Departure, now: Int) {
   }
 }
 
+// The harm of a fast clock. If a bus says that it's on time, and that's heard before it's due at
+// its next call, it keeps to the timetable for the rest of its trip, whatever the report's date.
+pub proof fn Bus.is_shown_on_time(self, heard: Delivery, shown: Departure, now: Int) {
+  require @newest == heard, @may_show(shown, now)
+  require heard.report.delay == 0, heard.arrives <= @duty.calls[heard.report.next].time
+  require @duty.calls[shown.call].trip == @duty.calls[heard.report.next].trip
+
+  claim shown.time == max(now, @duty.calls[shown.call].time)
+
+  forecast.delay_lasts_the_trip(@duty, heard, shown.call, now)
+}
+
 // The departures that the bus has left to make, in order. `number` is its place in the timetable.
 pub fn Bus.departures(self, number: Size, now: Time) -> List<Departure> {
   claim every shown in result { shown.bus == number and @may_show(shown, now) }

@@ -89,6 +89,12 @@ pub fn find(bus: Bus, call: Size, at_desk: Delivery?, now: Time) -> Cause? {
     (cause is :older_report) == desk_agrees(bus, newest.report, call, now)
   }
 
+  // Whatever its clock says, a bus is called overdue only if it was by the time that we heard.
+  claim if result is some(:overdue) {
+    bus.newest is some(heard)
+      and heard.arrives > bus.duty.calls[heard.report.next].time + heard.report.delay
+  }
+
   // No difference is left without a cause.
   claim if result is none and bus.newest is not none and at_desk is some(held) {
     desk_agrees(bus, held.report, call, now)

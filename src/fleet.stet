@@ -35,6 +35,9 @@ pub fn Fleet.receive(edit self, report: Report, now: Time) -> Receipt {
         }
   }
 
+  // A report that's dated over a minute ahead changes nothing that the boards are drawn from.
+  claim if report.sent > now + 60 { @buses == old @buses }
+
   // No bus's report is ever replaced by an older one.
   claim every at, bus in old @buses {
     if bus.newest is some(held) {
