@@ -77,8 +77,10 @@ A line is set aside if it names a bus or a call that the timetable lacks, a turn
 or a pickup that's at a trip's end or was already given. Neither board sees it. Each is named on
 standard error, and the printout ends with their count.
 
-A report that was sent after it arrived is believed by the old desk, and ignored by the new board.
-While the old desk holds one, any difference over that bus is put down to a "fast clock".
+Bus clocks drift, so the new board believes a report that's dated up to 60 seconds after it arrived,
+as of the second when it arrived. One that's dated further ahead is believed by the old desk, and
+ignored by the new board. While the old desk holds one of those, any difference over that bus is put
+down to a "fast clock".
 
 A file that can't be read, a malformed line, or a missing or second `hours` prints nothing. Standard
 error says why, and names the first such line.
@@ -105,9 +107,11 @@ Of reading a log, whatever its bytes:
   next trip would fit. A later line never changes a pickup.
 
 Of the reports, for any timetable that's in order:
-- A report is kept, whole, exactly when it fits its bus's duty, isn't from the future, and is newer
-  than the one that's held. The size of its delay never matters, and it changes no other bus.
-- A report never replaces one that was sent later. Of two from the same second, the one from further
+- A report is kept, whole, exactly when it fits its bus's duty, is dated at most a minute after it
+  arrived, and is newer than the one that's held. The size of its delay never matters, and it
+  changes no other bus.
+- A report that's dated over a minute ahead changes nothing that the new boards are drawn from.
+- A report never replaces one that's dated later. Of two from the same second, the one from further
   along wins, and if they're from the same place, the first stays.
 
 Of the new boards, for any reports:
@@ -118,9 +122,12 @@ Of the new boards, for any reports:
   time, or two minutes after it ends the one before, whichever is later, and keeps that delay to the
   end.
 - No live bus is promised sooner than its reported delay allows, on this trip or a later one.
+- A fast clock doesn't make a punctual bus late. If its newest report says that it's on time, and
+  arrived no later than it was due at its next call, then for the rest of that trip it's shown at
+  its scheduled times, or as Due once they've gone by.
 - Across all the boards at one moment, a bus's times never run backward, and none is in the past.
-- A bus is live exactly when its newest report is at most two minutes old. Otherwise it has its
-  scheduled time.
+- A bus is live exactly when its newest report is at most two minutes old, both by its date and by
+  its arrival. Otherwise it has its scheduled time.
 - A bus that's still coming is on its stop's board, unless three that come before it fill the board,
   or it's silent and its scheduled time has gone by. A board is in order of time, with ties in the
   timetable's order, and lists no departure twice.
@@ -136,9 +143,10 @@ Of the comparison, for each redraw:
 - A difference keeps its boards until a redraw's are further apart. If both list the departure, that
   goes by its own two times.
 - The cause that's found for a departure is true of that bus by its reports, and is the first that
-  applies. So it's a fast clock exactly when the old desk's report was sent after it arrived. An
-  older report is blamed only if the old desk holds one other than the newest, and the newest would
-  have put it right. Once both sides hold a report from a bus, no departure of it that they treat
+  applies. So it's a fast clock exactly when the old desk's report is dated over a minute after it
+  arrived, and a bus is called overdue only if it already was when its report arrived. An older
+  report is blamed only if the old desk holds one other than the newest, and the newest would have
+  put it right. Once both sides hold a report from a bus, no departure of it that they treat
   differently lacks a cause. Those last two rest on a description of the old desk's rule. That the
   Go code follows it is only tested, and only on the town's timetable.
 - Asked for a moment, a stop's differences give the one that covers it, and none if none does.
@@ -158,6 +166,9 @@ Apart from reading a log, the proofs cover the calls that return, so they don't 
 - **That playing a log never panics, and that `--at` agrees with the listed differences.** Both are
   tried on generated logs, as are the new board's four rules. A script plays a dirty log of 48
   hours.
+- **That a fast clock is handled from the log to the boards.** Generated logs draw the same new
+  boards without their reports that are over a minute ahead. A script plays a whole day with one
+  bus's clock 20, 60 and 90 seconds fast.
 - **Which departure gets the blame when only the order differs,** and how far apart the boards are
   when one of them leaves it out.
 - **That the blame and the cause are recorded as they were found.** Whole days test each cause
