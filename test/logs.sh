@@ -26,8 +26,8 @@ with_fast_clock() {
   test ! -s err
 }
 
-# With a true clock the new board misses 4 buses. Here it's one fewer, since 101's last report before
-# it goes silent at 15:17 now ages from its arrival, which keeps it on the board until it leaves.
+# With a true clock the new board misses 4 buses. Here it's one fewer, since 101's last report
+# before 15:17 ages from its arrival, which keeps the bus on the board until it leaves.
 for seconds in 20 60; do
   with_fast_clock "$seconds"
   test "$(awk '/^buses that left/ { print $NF }' out)" = 3
