@@ -102,11 +102,13 @@ be within the day. They're headed by the whole difference that was going on, or 
 Of reading a log, whatever its bytes:
 - Reading it never panics. If it's accepted, its hours run forward, its reports are in order of
   arrival, and each of them fits its bus's duty.
-- Once a line is split into its fields, a report that's kept has that line's bus, times, next call,
-  delay, skips and turn. A turn at a call that the bus has is refused only if no way of joining the
-  next trip would fit. A later line never changes a pickup.
+- Looking a report up in the timetable loses nothing: it keeps its bus, times, next call, delay,
+  skips and turn. Reading those from the line's text is only tested, and so is that every good line
+  gets played.
+- A turn at one of the bus's calls is refused only if the bus couldn't make it.
+- A later line never changes a pickup.
 
-Of the reports, for any timetable that's in order:
+Of the reports that reach the new board, for any timetable that's in order:
 - A report is kept, whole, exactly when it fits its bus's duty, is dated at most a minute after it
   arrived, and is newer than the one that's held. The size of its delay never matters, and it
   changes no other bus.
@@ -114,17 +116,19 @@ Of the reports, for any timetable that's in order:
 - A report never replaces one that's dated later. Of two from the same second, the one from further
   along wins, and if they're from the same place, the first stays.
 
-Of the new boards, for any reports:
+Of the new boards, for any reports. A bus's "newest report" is the one that those rules kept:
 - A bus is never shown at a stop that its newest report says it has passed or will skip, including
-  those beyond an early turnaround. One that will turn back has the turning stop as its destination.
-- A live time is exactly what the newest report implies. The bus is as late as it says, or as it
-  already was, for the rest of its trip, and starts no trip early. It starts each later trip on
-  time, or two minutes after it ends the one before, whichever is later, and keeps that delay to the
-  end.
+  those beyond an early turnaround. On the trip where it will turn back, its destination is the
+  turning stop.
+- A live time is exactly what the newest report implies. For the rest of its trip, the bus is as
+  late as it says, or as overdue as it was at its next call when it reported, whichever is more. It
+  starts no trip early. It starts each later trip on time, or two minutes after it ends the one
+  before, whichever is later, and keeps that delay to the trip's end.
 - No live bus is promised sooner than its reported delay allows, on this trip or a later one.
-- A fast clock doesn't make a punctual bus late. If its newest report says that it's on time, and
-  arrived no later than it was due at its next call, then for the rest of that trip it's shown at
-  its scheduled times, or as Due once they've gone by.
+- A fast clock doesn't make a bus late if its newest report says that it's on time, and arrived by
+  the time that it was due at its next call. For the rest of that trip it's shown at its scheduled
+  times, or as Due once they've gone by. If the report arrived later, a fast clock can make a
+  punctual bus look late.
 - Across all the boards at one moment, a bus's times never run backward, and none is in the past.
 - A bus is live exactly when its newest report is at most two minutes old, both by its date and by
   its arrival. Otherwise it has its scheduled time.
@@ -143,15 +147,19 @@ Of the comparison, for each redraw:
 - A difference keeps its boards until a redraw's are further apart. If both list the departure, that
   goes by its own two times.
 - The cause that's found for a departure is true of that bus by its reports, and is the first that
-  applies. So it's a fast clock exactly when the old desk's report is dated over a minute after it
-  arrived, and a bus is called overdue only if it already was when its report arrived. An older
-  report is blamed only if the old desk holds one other than the newest, and the newest would have
-  put it right. Once both sides hold a report from a bus, no departure of it that they treat
-  differently lacks a cause. Those last two rest on a description of the old desk's rule. That the
-  Go code follows it is only tested, and only on the town's timetable.
+  applies, in the order that NOTES.md gives. It's a fast clock exactly when the old desk's report is
+  dated over a minute after it arrived. A bus is called overdue only if it already was when its
+  report arrived.
+- An older report is blamed only if the old desk holds one other than the newest, and the newest
+  would have put it right. Once both sides hold a report from a bus, every departure of it that they
+  treat differently has a cause. Both of these rest on a description of the old desk's rule. That
+  the Go code follows it is only tested, and only on the town's timetable.
 - Asked for a moment, a stop's differences give the one that covers it, and none if none does.
-- The totals against what really happened gain exactly the lines that were falsely Due, and those
-  whose bus left before the next redraw. Finding when a bus really left is only tested.
+- A bus is counted as "Due that didn't come" exactly when it's shown as Due and has no pickup there
+  within two minutes either side. Each such redraw adds 15 seconds to the time that it was shown so.
+- A bus is counted as on the board when it left exactly when the last redraw before its pickup
+  listed it. Getting "buses that left while not on the board" from that count is only tested, and so
+  is finding when a bus really left.
 
 Apart from reading a log, the proofs cover the calls that return, so they don't rule out a panic.
 
