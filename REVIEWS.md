@@ -47,3 +47,49 @@ log of that day, with only bus 101's SENT changed.
    bus stays on Fish Market's new board. Should the later arrival win that tie?
 8. **A bus that will skip its last stop still has it as its destination.** After
    `report 08:05:00 101 08:05:00 08:06 0 skip 08:24`, Fish Market's new board says Hospital.
+
+## 2027-01-07, at 5ab9c08
+No bug was found. This second review looked where the one above didn't.
+
+### What was tried
+- The ticket's "prints exactly as before", against a build of 314bd45. Seeds 1 to 30, and 500 random
+  logs with no report dated ahead, printed the same bytes. The 15 given cases pass too.
+- 1,000 random logs, each compared with itself and not with a model. Shuffled lines changed nothing.
+  Hours that were split in two gave the same differing moments and causes, and the halves' Due time
+  and missed buses added up. Later reports never changed an earlier difference, and nor did `left`
+  lines. `--stop`, `--longest` and `--at` each gave just their part of the whole list.
+- 3,000 seeds from the whole 64-bit range, as logs. No bus went backward, started a trip early,
+  picked up where it had said that it wouldn't, or reported a place that its pickups contradict.
+- A run that was paused for 70 seconds, or interrupted, and 24 runs at once. Closed standard input
+  and error, an empty environment, and a link to the program. With the Go process killed, or
+  main.foreign missing, it says so and fails.
+- A 48-hour log with 115,706 differences took 4 seconds. All of 300,000 set-aside lines were named
+  to a reader of standard error that started 10 seconds late.
+
+### For the owner to decide
+These are new, and like the eight above they follow the written rules. The worst is first.
+
+9. **A punctual bus is shown late if it names its terminus as NEXT while it waits there.** That's a
+   fair reading of "the first call that the bus hasn't left", though no made-up bus does it. With
+   `hours 08:25 08:35` and `report 08:29:55 101 08:29:55 08:24 0`, Hospital's new board says "2 min"
+   at 08:30:00, as the bus leaves on time. It's called "still late from an earlier trip", and the
+   old board is right. A punctual day of bus 101 goes from no differences to 124. With all of seed
+   1's buses reporting so, "carried delay" goes from 79 to 794. When do real buses change NEXT?
+10. **A log of part of a day says "It never picked up here" of buses that did.** Take seed 1's lines
+    that are timed from 08:00:00 to 08:30:00, under `hours 08:00 08:30`. It says so of 23 of its 28
+    differences, and that's true of only 4. One is bus 101's 08:06 at Fish Market, which left at
+    08:30:16. Another is a call that isn't scheduled until 08:35. Unlike in 1, the log is whole for
+    its hours. Should the sentence be left out if the bus could have come after UNTIL?
+11. **A small difference hides a skipped stop from the list and the totals.** With
+    `hours 08:00 08:02` and `report 08:00:00 102 08:00:00 08:02 0 skip 08:26`, "skipped stop" has 2
+    minutes. Add `report 08:00:00 101 08:00:00 08:00 -60` and it has none, though Fish Market's old
+    board still offers the 08:26. NOTES.md names this gap, but the totals don't. Is that enough?
+12. **Last night's `done` keeps a silent bus off both boards all day.** With `hours 06:00 23:00` and
+    only `report 00:10:00 101 00:10:00 done 0`, Harbor lists neither its 06:00 nor its 12:00. With
+    no report it would have its scheduled times. Should a `done` from before its first trip count?
+13. **One wrong skip loses the good ones in its report.** After
+    `report 08:05:30 101 08:05:30 08:06 0 skip 08:06 skip 08:13`, the bus stays on Fish Market's new
+    board. The line is named on standard error, as the ticket for logs asked.
+14. **A bus that has turned is shown early if it stops mentioning the turn.** After
+    `report 08:29:30 101 08:29:30 08:37 -300 turn 08:17`, Station's new board holds it to 08:37. The
+    same report at 08:30:00 without the turn makes that "2 min". Do real buses go on sending it?
