@@ -199,3 +199,30 @@ test "all day, the new boards keep their rules against what really happened" {
     }
   })
 }
+
+type AnyBus = Int where 0 <= it <= 7
+type EarlyTrip = Int where 0 <= it <= 30        // Any but the last.
+type SecondsLate = Int where -300 <= it <= 240  // The shortest layover absorbs all of these.
+type SecondsFast = Int where 0 <= it <= 60
+
+test "the boards agree about a bus that got in with time to spare, for as long as it waits" (
+  bus: AnyBus,
+  trip: EarlyTrip,
+  late: SecondsLate,
+  fast: SecondsFast,
+) {
+  var shadow = Shadow.new()
+  calls = copy shadow.town.duties[bus].calls
+  end = calls.find_last_where(call => call.trip == trip) else panic("each bus has 32 trips")
+  (got_there, leaves) = (calls[end].time + late, calls[end + 1].time)
+  var deliveries = List<Delivery>()
+  for arrives in got_there + 1..=leaves by 30 {
+    deliveries.push(Delivery {
+      arrives,
+      report: Report { bus, sent: arrives + fast, next: end, delay: late },
+    })
+  }
+
+  shadow.play(Day { opens: got_there, closes: leaves + 1, deliveries }, (_, _) => {})
+  expect shadow.histories.all(history => history.differences.is_empty())
+}
