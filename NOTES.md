@@ -18,6 +18,8 @@
 8. No log crashes the program, or makes the new board break one of these rules.
 9. What `--at` shows agrees with the listed differences.
 10. A report that's dated over a minute ahead never changes a new board.
+11. A waiting bus that got there on time is shown on time until it's due to leave, unless it reports
+    otherwise.
 
 ## Other rules
 - Rules 1 to 5 bind the new board only. The old desk's faults are what's being measured.
@@ -44,7 +46,12 @@
   silent bus's last report still hold.
 - A silent bus leaves the board when its scheduled time goes by, even if it was last heard running
   late. That's where the new board's "buses that left while not on the board" come from.
-- A bus that hasn't left a stop by its time is taken to be at least that late, whatever it reports.
+- A bus is waiting if NEXT is where its trip ends or it turns back, and that call's time plus DELAY
+  is before the second that the report speaks for. It's believed to have got there then. Its next
+  trip starts at the latest of its scheduled time, two minutes after it got there, and the second
+  that the report speaks for.
+- Any other bus that hasn't left a stop by its time is taken to be at least that late, whatever it
+  reports.
 - A bus may run early within a trip, but is never predicted to start one early.
 - A bus that will turn back has the turning stop as its destination. A skip doesn't change the
   destination.
@@ -59,6 +66,8 @@
 - Any other difference is put down to an older report only if the old desk would have been right
   about that departure with the newest. Otherwise it gets the first that applies of: a skip, a turn,
   silence, a carried delay, an early start, and a bus that's later than it says ("overdue bus").
+- If a waiting bus is still there after both its next trip's scheduled start and its two minutes,
+  what would be a carried delay on that trip is an overdue bus. On later trips it's a carried delay.
 - The totals leave out the rows for an overdue bus and a fast clock when they're empty.
 - Nothing follows the boards of `--at`, not even the count of lines set aside.
 - Times after midnight print as a clock shows them. So a difference that's listed at 00:30:00 is

@@ -77,6 +77,10 @@ A line is set aside if it names a bus or a call that the timetable lacks, a turn
 or a pickup that's at a trip's end or was already given. Neither board sees it. Each is named on
 standard error, and the printout ends with their count.
 
+A bus may go on naming its terminus, or the stop where it turns back, as NEXT while it waits there.
+Its DELAY then says when it got there. That has a limit: a waiting bus whose DELAY keeps growing
+looks as if it's still on its way.
+
 Bus clocks drift, so the new board believes a report that's dated up to 60 seconds after it arrived,
 as of the second when it arrived. One that's dated further ahead is believed by the old desk, and
 ignored by the new board. While the old desk holds one of those, any difference over that bus is put
@@ -123,7 +127,11 @@ Of the new boards, for any reports. A bus's "newest report" is the one that thos
 - A live time is exactly what the newest report implies. For the rest of its trip, the bus is as
   late as it says, or as overdue as it was at its next call when it reported, whichever is more. It
   starts no trip early. It starts each later trip on time, or two minutes after it ends the one
-  before, whichever is later, and keeps that delay to the trip's end.
+  before, whichever is later, and keeps that delay to the trip's end. If it's already waiting, those
+  two minutes run from when it got there, and it starts no sooner than the second that its report
+  speaks for.
+- If a waiting bus got there at least two minutes before its next trip, then until it's due to leave
+  it's shown at its scheduled times for all of that trip.
 - No live bus is promised sooner than its reported delay allows, on this trip or a later one.
 - A fast clock doesn't make a bus late if its newest report says that it's on time, and arrived by
   the time that it was due at its next call. For the rest of that trip it's shown at its scheduled

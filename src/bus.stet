@@ -193,12 +193,12 @@ pub proof fn Bus.is_shown_on_time(self, heard: Delivery, shown: Departure, now: 
 
   claim shown.time == max(now, @duty.calls[shown.call].time)
 
-  forecast.delay_lasts_the_trip(@duty, heard, shown.call, now)
+  forecast.delay_lasts_the_trip(@duty, heard, heard.report.next, shown.call, now)
 }
 
-// The harm of a wait that's taken for a delay. A bus says that it has got to the end of its trip, or
-// to its turn, in time to start the next one at the call `start`. Until it's due to leave, it keeps
-// to the timetable for all of that trip, however long it has been waiting.
+// The harm of a wait that's taken for a delay. A bus says that it has got to the end of its trip,
+// or to its turn, in time to start the next one at the call `start`. Until it's due to leave, it
+// keeps to the timetable for all of that trip, however long it has been waiting.
 pub proof fn Bus.is_shown_leaving_on_time(
   self,
   heard: Delivery,
@@ -208,6 +208,7 @@ pub proof fn Bus.is_shown_leaving_on_time(
 ) {
   spec calls = @duty.calls
   spec report = heard.report
+
   require @newest == heard, @may_show(shown, now), report.next < start <= shown.call
   require if report.turn is some(turn) and turn.last == report.next {
     start == turn.resume
@@ -216,10 +217,13 @@ pub proof fn Bus.is_shown_leaving_on_time(
   }
 
   spec got_there = calls[report.next].time + report.delay
+
   require got_there < min(report.sent, heard.arrives), got_there + 120 <= calls[start].time
   require heard.arrives <= now <= calls[start].time, calls[shown.call].trip == calls[start].trip
 
   claim shown.time == calls[shown.call].time
+
+  forecast.delay_lasts_the_trip(@duty, heard, start, shown.call, now)
 }
 
 // The departures that the bus has left to make, in order. `number` is its place in the timetable.

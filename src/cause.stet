@@ -48,19 +48,34 @@ spec fn Cause.is_true_of(self, bus: Bus, call: Int, at_desk: Delivery?, now: Int
   time = bus.expected_time(call, now)
   not_left_by = min(report.sent, arrives)
   is_put_back = is_this_trip and time > max(now, calls[call].time + report.delay)
+  is_late_later = not is_this_trip and time > max(now, calls[call].time)
+
+  // Whether the bus was still waiting to start this call's trip after it could have left.
+  start = if report.turn is some(turn) and turn.last == report.next {
+    Int(turn.resume)
+  } else {
+    report.next + 1
+  }
+
+  has_overstayed = calls.get(start) is some(first)
+    and first.trip == calls[call].trip
+    and not_left_by > first.time
+    and not_left_by > next.time + report.delay + 120
+
   match self {
     :skipped_stop => any skipped in report.skips { skipped == call }
     :turned_early => report.turn is some(turn)
       and (turn.last <= call < turn.resume or bus.goes_to(call) != calls[call].destination)
     :silent => bus.is_silent(now)
-    :carried_delay => not is_this_trip and time > max(now, calls[call].time)
+    :carried_delay => is_late_later and not has_overstayed
     :early_start => is_put_back
       and time == max(now, calls[call].time)
       and not_left_by <= next.time
       and (report.next == 0
         or calls[report.next - 1].trip != next.trip
         or report.turn?.resume == report.next)
-    :overdue => is_put_back and not_left_by > next.time + report.delay
+    :overdue =>
+      (is_put_back and not_left_by > next.time + report.delay) or (is_late_later and has_overstayed)
     :older_report | :fast_clock => false
   }
 }
@@ -130,10 +145,16 @@ fn new_rule(bus: Bus, heard: Delivery, call: Size, now: Time) -> Cause? {
   next = calls[report.next]
   if calls[call].trip > next.trip {
     proof forecast.later_trips_are_never_early(bus.duty, heard, call, now)
-    return if time > max(now, calls[call].time) { :carried_delay } else { none }
+    if time <= max(now, calls[call].time) { return none }
+
+    // A bus that's still waiting when it could have left isn't late because of its last trip.
+    has_overstayed = forecast.wait(bus.duty, heard) is some(waiting)
+      and calls[waiting.start].trip == calls[call].trip
+      and heard.as_of() > max(calls[waiting.start].time, waiting.rested)
+    return if has_overstayed { :overdue } else { :carried_delay }
   }
 
-  proof forecast.delay_lasts_the_trip(bus.duty, heard, call, now)
+  proof forecast.delay_lasts_the_trip(bus.duty, heard, report.next, call, now)
   if time == max(now, calls[call].time + report.delay) { return none }
   is_starting = bus.duty.starts_trip(report.next) or report.resumes_at(report.next)
   if is_starting and report.delay < 0 and heard.as_of() <= next.time { return :early_start }

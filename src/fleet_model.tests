@@ -64,7 +64,14 @@ fn lateness(calls: [Call], heard: Delivery, call: Int, now: Int) -> Int {
 
   late_before = lateness(calls, heard, turned_from, now)
   if not is_starting { return late_before }
-  ready = max(now, calls[turned_from].time + late_before) + 120
+  got_there = calls[turned_from].time + report.delay
+  is_waiting = turned_from == report.next and got_there < true_at(heard)
+  ready = if is_waiting {
+    max(got_there + 120, true_at(heard))
+  } else {
+    max(now, calls[turned_from].time + late_before) + 120
+  }
+
   if ready > scheduled { ready - scheduled } else { 0 }
 }
 

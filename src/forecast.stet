@@ -5,6 +5,26 @@ import ./timetable { Duty, Time, minute }
 // The least time that a driver needs between ending one trip and starting the next.
 pub const turnaround = 2 * minute
 
+// A bus that has got to where it ends its trip or turns back, and has yet to leave.
+pub data Wait {
+  start: Size,  // The call at which it joins its next trip. After its last, that's the duty's size.
+  rested: Int,  // When the driver has had time to turn round.
+}
+
+// A bus may go on naming a call while it waits there, and its delay then says when it got there.
+pub fn wait(duty: Duty, heard: Delivery) -> Wait? {
+  report = heard.report
+  got_there = (try duty.calls.get(report.next)).time + report.delay
+  if got_there >= heard.as_of() { return none }
+
+  rested = got_there + turnaround
+  if report.turn is some(turn) and turn.last == report.next {
+    return Wait { start: turn.resume, rested }
+  }
+
+  if duty.ends_trip(report.next) { Wait { start: report.next + 1, rested } } else { none }
+}
+
 // Gives a time for each of the duty's calls. One that the bus has passed, or that a turn cuts out,
 // just repeats the time before it, starting from `now`.
 pub fn times(duty: Duty, heard: Delivery, now: Time) -> List<Int> {
@@ -25,16 +45,25 @@ pub fn times(duty: Duty, heard: Delivery, now: Time) -> List<Int> {
     every earlier in 0..later { result[earlier] <= result[later] }
   }
 
-  // No trip is predicted to start early, or before the driver has had time to turn round.
+  // No trip is predicted to start early, or before the driver has had time to turn round. If the
+  // bus is already waiting, that time runs from when it got there.
   claim every at in heard.report.next..result.size {
     if (duty.starts_trip(at) or heard.report.resumes_at(at)) and not heard.report.cuts_out(at) {
       result[at] >= duty.calls[at].time
-        and (at == heard.report.next
-          or result[at] == max(duty.calls[at].time, result[at - 1] + turnaround))
+        and (at == heard.report.next or {
+          ready = if wait(duty, heard) is some(waiting) and waiting.start == at {
+            max(result[at - 1], max(waiting.rested, heard.as_of()))
+          } else {
+            result[at - 1] + turnaround
+          }
+
+          result[at] == max(duty.calls[at].time, ready)
+        })
     }
   }
 
   report = heard.report
+  present_wait = wait(duty, heard)
   var expected = List<Int>(), time: Int = now, delay: Int = report.delay
   for at, call in duty.calls {
     invariant if report.is_possible(duty) {
@@ -60,7 +89,15 @@ pub fn times(duty: Duty, heard: Delivery, now: Time) -> List<Int> {
 
       // A layover absorbs what it can of the delay, and a bus that's early waits for its time.
       if duty.starts_trip(at) or report.resumes_at(at) {
-        delay = max(0, if is_next { delay } else { time + turnaround - call.time })
+        ready = if is_next {
+          call.time + delay
+        } else if present_wait is some(waiting) and waiting.start == at {
+          max(waiting.rested, heard.as_of())
+        } else {
+          time + turnaround
+        }
+
+        delay = max(0, ready - call.time)
       }
 
       time = max(time, call.time + delay)
@@ -91,17 +128,25 @@ pub spec fn lateness(duty: Duty, heard: Delivery, call: Int, now: Int) -> Int {
 
   late_before = lateness(duty, heard, before, now)
   if not is_starting { return late_before }
+
+  got_there = calls[before].time + report.delay
+  still_there = min(report.sent, heard.arrives)
+  if before == report.next and got_there < still_there {
+    return max(max(got_there + 120, still_there) - calls[call].time, 0)
+  }
+
   max(max(now, calls[before].time + late_before) + 120 - calls[call].time, 0)
 }
 
-// A bus makes up none of its delay within the trip that it's on.
-pub proof fn delay_lasts_the_trip(duty: Duty, heard: Delivery, call: Int, now: Int) {
-  require heard.report.is_possible(duty), heard.report.next <= call < duty.calls.size
-  require duty.calls[call].trip == duty.calls[heard.report.next].trip
+// A bus makes up none of its delay within a trip, from any call that it will make.
+pub proof fn delay_lasts_the_trip(duty: Duty, heard: Delivery, from: Int, call: Int, now: Int) {
+  require heard.report.is_possible(duty), heard.report.next <= from <= call < duty.calls.size
+  require duty.calls[call].trip == duty.calls[from].trip, not heard.report.cuts_out(from)
+  decreases call
 
-  claim lateness(duty, heard, call, now) == lateness(duty, heard, heard.report.next, now)
+  claim lateness(duty, heard, call, now) == lateness(duty, heard, from, now)
 
-  if call > heard.report.next { delay_lasts_the_trip(duty, heard, call - 1, now) }
+  if call > from { delay_lasts_the_trip(duty, heard, from, call - 1, now) }
 }
 
 // A call on the bus's present trip holds up all that follow it.
@@ -116,7 +161,7 @@ pub proof fn delay_is_carried(duty: Duty, heard: Delivery, from: Int, call: Int,
     >= duty.calls[from].time + heard.report.delay + layover
 
   if call == from {
-    delay_lasts_the_trip(duty, heard, call, now)
+    delay_lasts_the_trip(duty, heard, heard.report.next, call, now)
   } else {
     before = if heard.report.turn is some(turn) and turn.resume == call {
       Int(turn.last)

@@ -40,6 +40,27 @@ test "a bus that's overdue is late, even if it says that it isn't" {
   expect minutes(sent: 60, next: 9, late: 0) == [60, 65, 70]
 }
 
+test "a waiting bus leaves on time, two minutes after it got there, or when it last reported" {
+  expect minutes(sent: 30, next: 3, late: 0) == [30, 31, 36, 41, 46, 52, 57, 62, 67]
+  expect minutes(sent: 32, next: 3, late: 6) == [32, 33, 38, 43, 48, 52, 57, 62, 67]
+  expect minutes(sent: 38, next: 3, late: 0) == [38, 38, 43, 48, 53, 55, 60, 65, 70]
+  expect minutes(sent: 70, next: 11, late: 0) == [70]
+
+  turn = Turn { last: 2, resume: 5 }
+  expect minutes(sent: 35, next: 2, late: 0, turn) == [35, 35, 35, 36, 41, 46, 52, 57, 62, 67]
+  expect minutes(sent: 36, next: 2, late: 15, turn) == [36, 36, 36, 37, 42, 47, 52, 57, 62, 67]
+}
+
+test "a bus that's only due at its terminus as it reports is still on its way" {
+  (late, leaves) = each((299, 31 * minute + 59), (300, 33 * minute))
+  heard = Delivery {
+    arrives: 30 * minute,
+    report: Report { bus: 0, sent: 30 * minute + each(0, 60), next: 3, delay: late },
+  }
+
+  expect times(shuttle(), heard, 31 * minute)[4] == leaves
+}
+
 test "a report that's dated ahead makes a bus only as overdue as it was when that arrived" {
   late = each(0, 1, 30)
   arrives = 57 * minute + late

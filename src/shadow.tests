@@ -6,6 +6,7 @@ import ./timetable { hour, minute }
 // Bus 101 leaves Harbor at 06:00 by call 0, Fish Market at 06:06, Town Hall at 06:12 and Station at
 // 06:17. It's at Hospital from 06:24 to 06:30, and back at Station at 06:37 by call 6.
 const six = 6 * hour
+const harbor = 0
 const fish_market = 1
 const station = 3
 const hospital = 4
@@ -89,6 +90,23 @@ test "a report from the same second, but further back, is blamed as the older" {
 test "a bus that's later than it says isn't taken for an early one" {
   stuck = on_time(Report { ..leaving_harbor, sent: six + 9 * minute })
   expect found(station, until: 10, [stuck]) == [(:overdue, 3, 540, 60)]
+}
+
+test "a waiting bus is overdue only once it's there after its time, and after its two minutes" {
+  (late, sent, cause) = each(
+    (330, 31 * minute + 30, Cause.carried_delay),
+    (329, 31 * minute + 30, Cause.overdue),
+    (0, 31 * minute + 30, Cause.overdue),
+  )
+
+  waiting = Report { bus: 0, sent: six + sent, next: 4, delay: late }
+  expect found(station, until: 32, [on_time(waiting)]) == [(cause, 6, 1890, 30)]
+}
+
+test "a bus that waits too long is overdue on its next trip, and carries that into the one after" {
+  waiting = Report { bus: 0, sent: six + 40 * minute, next: 4 }
+  expect found(station, until: 41, [on_time(waiting)]) == [(:overdue, 6, 2400, 60)]
+  expect found(harbor, until: 41, [on_time(waiting)]) == [(:carried_delay, 10, 2400, 60)]
 }
 
 test "a turn isn't blamed for what happens on an earlier trip" {
