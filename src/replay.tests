@@ -590,3 +590,79 @@ test "a bus that's waiting where it turns back joins its next trip on time" {
 
     """
 }
+
+test "a bus may or may not have picked up after its last pickup in the log" {
+  log = """
+    hours 08:05 08:08
+    left 08:00:10 101 08:00
+    report 08:05:00 101 08:05:00 08:06 30
+    report 08:05:30 101 08:05:30 08:06 90 turn 08:17
+
+    """
+
+  expect replay(log, ["--stop", "Fish Market"]) == 0 and Log.lines.is_empty()
+  expect Stdout.out == """
+    Fish Market, 08:05:30 to 08:08:00, for 2m 30s
+      Bus 101, scheduled for 08:06, was turning back early. It may or may not have picked up here.
+        Old board at 08:07:45               New board
+      * 1  Hospital        Due live         1  Harbor        08:08 scheduled
+        1  Harbor        08:08 scheduled    1  Hospital      08:26 scheduled
+        1  Hospital      08:26 scheduled    1  Harbor        08:28 scheduled
+
+    Cause, at all stops  Differences   In all  Longest
+    silent bus                     1      15s      15s
+    skipped stop                   0       0s        -
+    early turnaround               4  10m 00s   2m 30s
+    carried delay                  0       0s        -
+    early start                    0       0s        -
+    older report                   0       0s        -
+    all causes                     5  10m 15s   2m 30s
+
+    Against what really happened            Old board  New board
+    buses shown as Due that didn't come             0          0
+    time that they were shown so                   0s         0s
+    buses that left while not on the board          0          0
+    buses shown as Due, outcome unknown             1          1
+
+    """
+}
+
+test "a bus that's done never picked up where the log has nothing on its last trip" {
+  log = """
+    hours 21:40 21:50
+    left 21:30:00 101 21:30
+    left 21:37:00 101 21:37
+    report 21:40:00 101 21:40:00 21:42 0 skip 21:42 skip 21:48
+    report 21:42:15 101 21:42:15 21:48 0 skip 21:48
+    report 21:44:00 101 21:44:00 21:48 0 skip 21:48
+    report 21:46:00 101 21:46:00 21:48 0 skip 21:48
+    report 21:48:15 101 21:48:15 21:54 0
+    report 21:54:00 101 21:54:00 done 0
+
+    """
+
+  expect replay(log, ["--stop", "Town Hall"]) == 0 and Log.lines.is_empty()
+  expect Stdout.out == """
+    Town Hall, 21:40:00 to 21:42:15, for 2m 15s
+      Bus 101, scheduled for 21:42, was going to skip this stop. It never picked up here.
+        Old board at 21:40:00               New board
+      * 1  Harbor        2 min live         2  University    21:48 scheduled
+        2  University    21:48 scheduled    1  Hospital      21:52 scheduled
+        1  Hospital      21:52 scheduled    2  Airport       21:56 scheduled
+
+    Cause, at all stops  Differences   In all  Longest
+    silent bus                     0       0s        -
+    skipped stop                   2  10m 30s   8m 15s
+    early turnaround               0       0s        -
+    carried delay                  0       0s        -
+    early start                    0       0s        -
+    older report                   0       0s        -
+    all causes                     2  10m 30s   8m 15s
+
+    Against what really happened            Old board  New board
+    buses shown as Due that didn't come             2          0
+    time that they were shown so                  30s         0s
+    buses that left while not on the board          0          0
+
+    """
+}
