@@ -1,0 +1,59 @@
+// Checks what's printed for a part of a made-up day's log against what really happened that day.
+import system { FakeDisk, FakeEnv, FakeLog, FakeStdin, FakeStdout }
+import ./day { Day }
+import ./log_writer
+import ./made_up_day
+import ./main
+import ./old_desk { Desk }
+import ./timetable { Timetable, hour, minute }
+
+with Env = FakeEnv.new(), Log = FakeLog.new(), Stdout, Console = FakeStdout.new()
+with Fs, Disk, FileInfo, FileControl = FakeDisk.new(), Stdin = FakeStdin.new("")
+
+// Each difference's sentences, and each board's count of Due buses that didn't come.
+data Verdicts { accounts: List<Text>, did_not_come: List<Int> }
+
+fn verdicts(town: Timetable, day: Day) -> Verdicts {
+  Stdout.out = []
+  Fs.files["day.log"] = log_writer.write(town, day).into_bytes()
+  Env.arguments = ["--log", "day.log"]
+  expect main.main() == 0
+  lines = Stdout.out.lines().map(line => line.utf8_lossy())
+  Verdicts {
+    accounts: lines.filter(line => line.starts_with("  Bus ")),
+    did_not_come: lines
+      .filter(line => line.contains("that didn't come"))
+      .flat_map(line => line.words().filter_map(word => word.to_int())),
+  }
+}
+
+type MinuteOfService = Int where 0 <= it <= 17 * 60
+type Minutes = Int where 1 <= it <= 30
+
+test "a log that stops or starts partway never says that a bus didn't come when it did" (
+  seed: Int,
+  start: MinuteOfService,
+  length: Minutes,
+) {
+  set_time_limit(120s)
+  town = Desk.open().timetable()
+  real = made_up_day.make(town, seed)
+  opens = 6 * hour + start * minute
+  closes = opens + length * minute
+  deliveries = real.deliveries.filter(one => opens <= one.arrives <= closes)
+
+  // Both logs draw the same boards. One has all the day's pickups, and the other only some.
+  whole = Day { opens, closes, deliveries, pickups: real.pickups }
+  var part = copy whole
+  part.pickups.retain((_, time) => opens <= time <= closes)
+  (truth, said) = (verdicts(town, whole), verdicts(town, part))
+
+  expect said.accounts.size == truth.accounts.size
+  for at, account in said.accounts {
+    if account.contains("It never") or account.contains("It really") {
+      expect account == truth.accounts[at]
+    }
+  }
+
+  for side, count in said.did_not_come { expect count <= truth.did_not_come[side] }
+}
