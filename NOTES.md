@@ -20,6 +20,7 @@
 10. A report that's dated over a minute ahead never changes a new board.
 11. A waiting bus that got there on time is shown on time until it's due to leave, unless it reports
     otherwise.
+12. The printout never says that a bus didn't come unless the log shows it.
 
 ## Other rules
 - Rules 1 to 5 bind the new board only. The old desk's faults are what's being measured.
@@ -69,6 +70,8 @@
 - If a waiting bus is still there after both its next trip's scheduled start and its two minutes,
   what would be a carried delay on that trip is an overdue bus. On later trips it's a carried delay.
 - The totals leave out the rows for an overdue bus and a fast clock when they're empty.
+- A `done` report is kept, and so can show that a bus never picked up, if its line isn't set aside.
+  It doesn't matter how it's dated, whether a newer report follows it, or if it arrives after UNTIL.
 - Nothing follows the boards of `--at`, not even the count of lines set aside.
 - Times after midnight print as a clock shows them. So a difference that's listed at 00:30:00 is
   asked for by `--at 24:30:00`.

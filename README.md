@@ -48,6 +48,12 @@ that leaves it out is judged by what it has on that line.
 A bus "didn't come" if it was shown as Due, and didn't pick up there within two minutes either side.
 The totals always cover the whole town.
 
+A missing pickup means "It never picked up here" only if that bus has pickups at both an earlier and
+a later call. A `done` report will do for the later one, if the bus has a pickup on its last trip.
+Otherwise "It may or may not have picked up here", and it isn't counted as a bus that didn't come.
+If a board showed it as Due, it counts once in a last row, "buses shown as Due, outcome unknown",
+which is left out when both boards have none. A made-up day is judged as its log would be.
+
 It exits with 0 however many differences it finds, 2 for a wrong option or a log that it can't use,
 and 1 if its printout couldn't be written. A pipe that closes early, as with `| head`, ends it
 quietly with 141.
@@ -69,9 +75,9 @@ scheduled time there.
   DELAY is in seconds, negative if early, and two days at most. Any number of `skip CALL` may
   follow, then at most one `turn CALL`, where the bus turns back and joins its next trip. Reports
   are heard in order of arrival, with ties in the file's order, even those from before FROM.
-- `left TIME BUS CALL` says when the bus really picked up. If any are kept, they're taken as
-  complete, though "buses that left while not on the board" counts only those after FROM and no
-  later than UNTIL. With none, nothing is printed about what really happened.
+- `left TIME BUS CALL` says when the bus really picked up. "Buses that left while not on the board"
+  counts only those after FROM and no later than UNTIL. If none are kept, nothing is printed about
+  what really happened.
 
 A line is set aside if it names a bus or a call that the timetable lacks, a turn that can't be made,
 or a pickup that's at a trip's end or was already given. Neither board sees it. Each is named on
@@ -163,11 +169,15 @@ Of the comparison, for each redraw:
   treat differently has a cause. Both of these rest on a description of the old desk's rule. That
   the Go code follows it is only tested, and only on the town's timetable.
 - Asked for a moment, a stop's differences give the one that covers it, and none if none does.
-- A bus is counted as "Due that didn't come" exactly when it's shown as Due and has no pickup there
-  within two minutes either side. Each such redraw adds 15 seconds to the time that it was shown so.
+- A call's outcome is its pickup, if the day has one. If not, it's "never" exactly when the rule
+  above says so, and otherwise unknown.
+- A bus is counted as "Due that didn't come" exactly when it's shown as Due, and either never picked
+  up there or did so over two minutes before or after. Each such redraw adds 15 seconds to the time
+  that it was shown so. It's counted as "outcome unknown" exactly when it's shown as Due and its
+  outcome is unknown.
 - A bus is counted as on the board when it left exactly when the last redraw before its pickup
   listed it. Getting "buses that left while not on the board" from that count is only tested, and so
-  is finding when a bus really left.
+  are a made-up day's pickups, and the wording of each outcome.
 
 Apart from reading a log, the proofs cover the calls that return, so they don't rule out a panic.
 
@@ -178,7 +188,7 @@ Apart from reading a log, the proofs cover the calls that return, so they don't 
 - **A log's format,** the order of reports that arrive together, and that the right lines are kept
   and named, have examples.
 - **That a made-up day's log replays as that day.** Generated days read back equal from their logs,
-  and three days' printouts are compared.
+  and four days' printouts are compared.
 - **That playing a log never panics, and that `--at` agrees with the listed differences.** Both are
   tried on generated logs, as are the new board's four rules. A script plays a dirty log of 48
   hours.
@@ -190,7 +200,9 @@ Apart from reading a log, the proofs cover the calls that return, so they don't 
 - **That the blame and the cause are recorded as they were found.** Whole days test each cause
   against what the bus really did, and against a second Go desk that gets no overtaken reports.
   Generated reports, of kinds that no made-up bus sends, are tested against that desk too.
-- **The printout.** On three days, every total, and each difference's length and outcome, is checked
+- **That a part of a log never says that a bus didn't come when it did.** Generated stretches of
+  made-up days are checked against all of those days' pickups.
+- **The printout.** On four days, every total, and each difference's length and outcome, is checked
   against a second count. The layout and the wording of a sign have examples.
 - **The Go module and the made-up day.**
 

@@ -22,11 +22,8 @@ pub data Day {
   pickups: Pickups = Map(),
 }
 
-// When the bus really left this call, or none if it didn't stop there to pick anyone up.
+// When the bus really left this call, if the day has that pickup.
 pub fn Day.left(self, bus: Size, call: Size) -> Time? { @pickups.get((bus, call)) }
-
-// A log needn't say what really happened. If it has any pickup, it's taken to have them all.
-pub fn Day.knows_outcomes(self) -> Bool { not @pickups.is_empty() }
 
 // How many pickups a board could have announced, at the last redraw before each.
 pub fn Day.pickups_while_open(self) -> Int { @pickups.count((_, time) => @opens < time <= @closes) }

@@ -12,6 +12,7 @@ import ./differences { Difference }
 import ./log_line
 import ./log_writer
 import ./made_up_day
+import ./outcomes
 import ./printout
 import ./score { Score }
 import ./shadow { Shadow }
@@ -96,19 +97,22 @@ fn read_log(town: Timetable, path: Path) -> DeskLog {
 // Prints the differences that were asked for, and then the totals.
 fn list_differences(edit trial: Shadow, source: DeskLog, only_stop: Size?, longest: Count?) {
   day = source.day
+  known = outcomes.find(trial.town, day)
   var old_score = Score {}, new_score = Score {}
   trial.play(day, (now, boards) => {
-    old_score.mark(boards.by_old, day.pickups, now)
-    new_score.mark(boards.by_new, day.pickups, now)
+    if known is some(happened) {
+      old_score.mark(boards.by_old, happened, now)
+      new_score.mark(boards.by_new, happened, now)
+    }
   })
 
   io.with_stdout(add => {
     for (stop, difference) in chosen(trial, only_stop, longest) {
-      add(printout.difference(trial.town, day, stop, difference) + "\n")
+      add(printout.difference(trial.town, known, stop, difference) + "\n")
     }
 
     add(printout.causes(trial.histories))
-    if day.knows_outcomes() { add("\n" + printout.scores(day, old_score, new_score)) }
+    if known is not none { add("\n" + printout.scores(day, old_score, new_score)) }
     if not source.set_aside.is_empty() { add("\nLines set aside: {source.set_aside.size}\n") }
   })
 }
@@ -117,7 +121,8 @@ fn list_differences(edit trial: Shadow, source: DeskLog, only_stop: Size?, longe
 fn show_stop(edit trial: Shadow, day: Day, stop: Size, time: Time) {
   seen = trial.play_for_snapshot(day, stop, time)
   found = trial.histories[stop].at(seen.at)
-  io.with_stdout(add => add(printout.snapshot(trial.town, day, stop, seen, found)))
+  known = outcomes.find(trial.town, day)
+  io.with_stdout(add => add(printout.snapshot(trial.town, known, stop, seen, found)))
 }
 
 fn run(options: Options) {

@@ -4,6 +4,7 @@ import ./board { Departure }
 import ./cause { Cause }
 import ./day { Day }
 import ./differences { Difference, Dispute, History, Snapshot }
+import ./outcomes { Outcomes }
 import ./score { Score }
 import ./sign
 import ./timetable { Time, Timetable, hour, minute }
@@ -73,12 +74,13 @@ fn both_boards(town: Timetable, seen: Snapshot, dispute: Dispute?) -> Text {
 }
 
 // When and why the boards differed, and what really happened.
-fn heading(town: Timetable, day: Day, stop: Size, found: Difference) -> Text {
+fn heading(town: Timetable, known: Outcomes?, stop: Size, found: Difference) -> Text {
   dispute = found.dispute
   duty = town.duties[dispute.bus]
-  outcome = match day.left(dispute.bus, dispute.call) {
-    some(time) => " It really left at {clock(time)}."
-    none if day.knows_outcomes() => " It never picked up here."
+  outcome = match known.map(outcomes => outcomes[dispute.bus][dispute.call]) {
+    some(:left(time)) => " It really left at {clock(time)}."
+    some(:never_picked_up) => " It never picked up here."
+    some(:unknown) => " It may or may not have picked up here."
     none => ""
   }
 
@@ -89,13 +91,20 @@ fn heading(town: Timetable, day: Day, stop: Size, found: Difference) -> Text {
 }
 
 // A difference, with both boards at their furthest apart.
-pub fn difference(town: Timetable, day: Day, stop: Size, found: Difference) -> Text {
-  heading(town, day, stop, found) + both_boards(town, found.widest, found.dispute)
+pub fn difference(town: Timetable, known: Outcomes?, stop: Size, found: Difference) -> Text {
+  heading(town, known, stop, found) + both_boards(town, found.widest, found.dispute)
 }
 
 // A stop's boards at one redraw, under the difference that was going on then.
-pub fn snapshot(town: Timetable, day: Day, stop: Size, seen: Snapshot, found: Difference?) -> Text {
-  title = found.map(one => heading(town, day, stop, one)) else "{town.stops[stop]}, no difference\n"
+pub fn snapshot(
+  town: Timetable,
+  known: Outcomes?,
+  stop: Size,
+  seen: Snapshot,
+  found: Difference?,
+) -> Text {
+  title =
+    found.map(one => heading(town, known, stop, one)) else "{town.stops[stop]}, no difference\n"
   title + both_boards(town, seen, found?.dispute)
 }
 
@@ -128,25 +137,29 @@ pub fn causes(histories: [History]) -> Text {
 // How each side did against what the buses really did.
 pub fn scores(day: Day, by_old: Score, by_new: Score) -> Text {
   departures = day.pickups_while_open()
-  unicode.format_table(
+  var rows: List<List<Text>> = [
+    ["Against what really happened", "Old board", "New board"],
     [
-      ["Against what really happened", "Old board", "New board"],
-      [
-        "buses shown as Due that didn't come",
-        "{by_old.falsely_due.size}",
-        "{by_new.falsely_due.size}",
-      ],
-      [
-        "time that they were shown so",
-        length(by_old.falsely_due_seconds),
-        length(by_new.falsely_due_seconds),
-      ],
-      [
-        "buses that left while not on the board",
-        "{departures - by_old.shown_on_leaving}",
-        "{departures - by_new.shown_on_leaving}",
-      ],
+      "buses shown as Due that didn't come",
+      "{by_old.falsely_due.size}",
+      "{by_new.falsely_due.size}",
     ],
-    [:left, :right, :right],
-  )
+    [
+      "time that they were shown so",
+      length(by_old.falsely_due_seconds),
+      length(by_new.falsely_due_seconds),
+    ],
+    [
+      "buses that left while not on the board",
+      "{departures - by_old.shown_on_leaving}",
+      "{departures - by_new.shown_on_leaving}",
+    ],
+  ]
+
+  (old_unknown, new_unknown) = (by_old.due_unknown.size, by_new.due_unknown.size)
+  if old_unknown > 0 or new_unknown > 0 {
+    rows.push(["buses shown as Due, outcome unknown", "{old_unknown}", "{new_unknown}"])
+  }
+
+  unicode.format_table(rows, [:left, :right, :right])
 }

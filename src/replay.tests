@@ -419,10 +419,23 @@ test "a pickup counts as missed only if it's after the start, and no later than 
   expect Stdout.out.ends_with("not on the board          {missed}          {missed}\n")
 }
 
-test "once a log has a pickup, a bus with none never picked up" {
+test "a bus with no pickup at a call never picked up there, if it has one before and one after" {
   log = "hours 08:00 08:01\nreport 08:00:00 101 08:00:00 08:06 0 skip 08:06\n"
-  expect replay(log + "left 06:00:00 101 06:00") == 0
+  (before, after) = ("left 06:00:00 101 06:00\n", "left 09:00:00 101 09:00\n")
+  options = each<List<Text>>([], ["--stop", "Fish Market", "--at", "08:00:00"])
+  expect replay(log + before + after, options) == 0
   expect Stdout.out.contains("was going to skip this stop. It never picked up here.\n")
+  expect replay(log + each(before, after), options) == 0
+  expect Stdout.out.contains("skip this stop. It may or may not have picked up here.\n")
+}
+
+test "the row for unknown outcomes is printed if just one board has any" {
+  log = "hours 08:06 08:07\nleft 08:00:00 101 08:00\n"
+  expect replay(log + "report 08:06:00 101 08:06:00 08:06 0 skip 08:06") == 0
+  expect Stdout.out.ends_with("buses shown as Due, outcome unknown             1          0\n")
+  expect replay(log + "report 08:06:00 101 08:06:00 08:06 0\nreport 08:06:00 101 08:05:00 08:06 99")
+    == 0
+  expect Stdout.out.ends_with("buses shown as Due, outcome unknown             0          1\n")
 }
 
 test "a log that can't be used prints nothing, and names only its first bad line" {

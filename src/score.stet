@@ -1,7 +1,7 @@
 // Marks one side's boards against what the buses really did.
 import ./board { Departure }
-import ./day { Pickups }
 import ./differences { redraw }
+import ./outcomes { Outcome, Outcomes }
 import ./sign
 import ./timetable { Time, minute }
 
@@ -12,62 +12,99 @@ pub data Score {
   falsely_due: Set<(Int, Int)> = Set(),  // Each is a bus and its call.
   falsely_due_seconds: Int = 0,
   shown_on_leaving: Int = 0,  // How many departures were on their stop's board as they left.
+  due_unknown: Set<(Int, Int)> = Set(),  // These were Due, and the log can't tell if they came.
+}
+
+spec fn outcome_of(shown: Departure, outcomes: Outcomes) -> Outcome? {
+  (try outcomes.get(shown.bus)).get(shown.call)
 }
 
 // Whether the bus really picked up for this departure at some time in `from..=until`.
-spec fn leaves_within(shown: Departure, pickups: Pickups, from: Int, until: Int) -> Bool {
-  pickups.get((shown.bus, shown.call)) is some(time) and from <= time <= until
+spec fn leaves_within(shown: Departure, outcomes: Outcomes, from: Int, until: Int) -> Bool {
+  outcome_of(shown, outcomes) is some(:left(time)) and from <= time <= until
 }
 
-spec fn is_falsely_due(shown: Departure, pickups: Pickups, now: Int) -> Bool {
-  shown.is_live
-    and shown.time / 60 == now / 60
-    and not leaves_within(shown, pickups, now - 120, now + 120)
+spec fn is_due(shown: Departure, now: Int) -> Bool { shown.is_live and shown.time / 60 == now / 60 }
+
+spec fn is_falsely_due(shown: Departure, outcomes: Outcomes, now: Int) -> Bool {
+  is_due(shown, now)
+    and outcome_of(shown, outcomes) is not some(:unknown)
+    and not leaves_within(shown, outcomes, now - 120, now + 120)
 }
 
-spec fn falsely_lists(board: [Departure], key: (Int, Int), pickups: Pickups, now: Int) -> Bool {
+spec fn falsely_lists(board: [Departure], key: (Int, Int), outcomes: Outcomes, now: Int) -> Bool {
   any shown in board {
-    (shown.bus, shown.call) == key and is_falsely_due(shown, pickups, now)
+    (shown.bus, shown.call) == key and is_falsely_due(shown, outcomes, now)
+  }
+}
+
+spec fn lists_unknown(board: [Departure], key: (Int, Int), outcomes: Outcomes, now: Int) -> Bool {
+  any shown in board {
+    (shown.bus, shown.call) == key
+      and is_due(shown, now)
+      and outcome_of(shown, outcomes) is some(:unknown)
   }
 }
 
 // Marks one redraw of every stop's board.
-pub fn Score.mark(edit self, boards: [List<Departure>], pickups: Pickups, now: Time) {
+pub fn Score.mark(edit self, boards: [List<Departure>], outcomes: Outcomes, now: Time) {
   claim @falsely_due_seconds
     == old @falsely_due_seconds
-      + 15 * boards.sum(here => here.count(shown => is_falsely_due(shown, pickups, now)))
+      + 15 * boards.sum(here => here.count(shown => is_falsely_due(shown, outcomes, now)))
 
   claim every key: (Int, Int) {
     @falsely_due.has(key)
       == ((old @falsely_due).has(key)
-        or any here in boards { falsely_lists(here, key, pickups, now) })
+        or any here in boards { falsely_lists(here, key, outcomes, now) })
+  }
+
+  claim every key: (Int, Int) {
+    @due_unknown.has(key)
+      == ((old @due_unknown).has(key)
+        or any here in boards { lists_unknown(here, key, outcomes, now) })
   }
 
   // A bus is counted at the last redraw before it leaves.
   claim @shown_on_leaving
     == old @shown_on_leaving
-      + boards.sum(here => here.count(shown => leaves_within(shown, pickups, now + 1, now + 15)))
+      + boards.sum(here => here.count(shown => leaves_within(shown, outcomes, now + 1, now + 15)))
 
   for stop, shown in boards {
     invariant every key: (Int, Int) {
       @falsely_due.has(key)
         == ((old @falsely_due).has(key)
-          or any here in boards[..stop] { falsely_lists(here, key, pickups, now) })
+          or any here in boards[..stop] { falsely_lists(here, key, outcomes, now) })
     }
 
-    spec before = @falsely_due
+    invariant every key: (Int, Int) {
+      @due_unknown.has(key)
+        == ((old @due_unknown).has(key)
+          or any here in boards[..stop] { lists_unknown(here, key, outcomes, now) })
+    }
+
+    spec before = self
     for at, departure in shown {
       invariant every key: (Int, Int) {
-        @falsely_due.has(key) == (before.has(key) or falsely_lists(shown[..at], key, pickups, now))
+        @falsely_due.has(key)
+          == (before.falsely_due.has(key) or falsely_lists(shown[..at], key, outcomes, now))
       }
 
-      left = pickups.get((departure.bus, departure.call))
-      if left is some(time) and now < time <= now + redraw { @shown_on_leaving += 1 }
+      invariant every key: (Int, Int) {
+        @due_unknown.has(key)
+          == (before.due_unknown.has(key) or lists_unknown(shown[..at], key, outcomes, now))
+      }
 
-      is_near = left is some(time) and (time - now).abs() <= patience
-      if sign.when(departure, now) is :due and not is_near {
-        @falsely_due.add((departure.bus, departure.call))
-        @falsely_due_seconds += redraw
+      outcome = outcomes[departure.bus][departure.call]
+      if outcome is :left(time) and now < time <= now + redraw { @shown_on_leaving += 1 }
+      if sign.when(departure, now) is not :due { continue }
+
+      match outcome {
+        :left(time) if (time - now).abs() <= patience => {}
+        :left(_) | :never_picked_up => {
+          @falsely_due.add((departure.bus, departure.call))
+          @falsely_due_seconds += redraw
+        }
+        :unknown => @due_unknown.add((departure.bus, departure.call))
       }
     }
   }

@@ -1,12 +1,11 @@
 // Marks a board that has just one live departure, drawn this many seconds after the bus really
 // left.
 fn marked(seconds_after: Int, minutes_away: Int = 0) -> Score {
-  var pickups = Pickups(), score = Score {}
-  pickups[(0, 0)] = 10 * minute
+  var score = Score {}
   now = 10 * minute + seconds_after
   time = now + minutes_away * minute
   shown = Departure { bus: 0, call: 0, stop: 0, destination: 3, time, is_live: true }
-  score.mark([[shown]], pickups, now)
+  score.mark([[shown]], [[:left(10 * minute)]], now)
   score
 }
 
@@ -18,4 +17,24 @@ test "Due is false if the bus is over two minutes off, or left over two minutes 
 
 test "a bus counts as shown on leaving at just one redraw" {
   expect [-16, -15, -1, 0].map(seconds => marked(seconds).shown_on_leaving) == [0, 1, 1, 0]
+}
+
+test "with no pickup, Due is false if there never was one, and else is counted apart, once" {
+  due = Departure { bus: 0, call: 0, stop: 0, destination: 3, time: minute, is_live: true }
+  board: List<Departure> = [
+    due,
+    Departure { ..due, call: 1 },
+    Departure { ..due, call: 2, time: 2 * minute },
+  ]
+
+  var score = Score {}
+  for now in [minute, minute + redraw] {
+    score.mark([board], [[:never_picked_up, :unknown, :unknown]], now)
+  }
+
+  expect score == Score {
+    falsely_due: Set.of([(0, 0)]),
+    falsely_due_seconds: 30,
+    due_unknown: Set.of([(0, 1)]),
+  }
 }

@@ -1,6 +1,7 @@
 // Works out a day's printed figures another way, and compares them with what the command prints.
 import system { FakeEnv, FakeLog, FakeStdout }
 import ./board { Departure }
+import ./day { Day }
 import ./journey { Journey }
 import ./made_up_day
 import ./main
@@ -29,14 +30,44 @@ fn pickups(town: Timetable, journeys: [Journey]) -> Pickups {
   found
 }
 
-// One side's false promises, and the departures that were on its board as they left.
-data Marks { promises: List<(Int, Int)> = [], announced: Set<(Int, Int)> = Set() }
+// The calls that the day's log couldn't speak for. A made-up bus always makes its first pickup and
+// one on its last trip, so they're those after its last pickup, if it wasn't heard to be done.
+fn untold_calls(town: Timetable, day: Day, left: Pickups) -> Set<(Int, Int)> {
+  var found = Set<(Int, Int)>()
+  for bus, duty in town.duties {
+    size = duty.calls.size
+    if day.deliveries.any(one => one.report.bus == bus and one.report.next == size) { continue }
+    for call in reverse 0..size {
+      if left.has((bus, call)) { break }
+      found.add((bus, call))
+    }
+  }
 
-fn Marks.add(edit self, boards: [List<Departure>], left: Pickups, now: Int) {
+  found
+}
+
+// One side's false promises, those that can't be judged, and the departures that were on its board
+// as they left.
+data Marks {
+  promises: List<(Int, Int)> = [],
+  unjudged: Set<(Int, Int)> = Set(),
+  announced: Set<(Int, Int)> = Set(),
+}
+
+fn Marks.add(
+  edit self,
+  boards: [List<Departure>],
+  left: Pickups,
+  untold: Set<(Int, Int)>,
+  now: Int,
+) {
   for shown in boards.flat_map(board => board) {
     key: (Int, Int) = (shown.bus, shown.call)
     came = left.get(key) is some(time) and now - 120 <= time <= now + 120
-    if shown.is_live and shown.time - shown.time % 60 <= now and not came { @promises.push(key) }
+    if shown.is_live and shown.time - shown.time % 60 <= now and not came {
+      if untold.has(key) { @unjudged.add(key) } else { @promises.push(key) }
+    }
+
     if left.get(key) is some(time) and (time - 1) / 15 * 15 == now { @announced.add(key) }
   }
 }
@@ -89,7 +120,7 @@ const wordings: List<(Text, Text)> = [
 
 test "the printed figures agree with a second count of the day" {
   set_time_limit(120s)
-  seed = each(2, 56, -7)
+  seed = each(2, 56, -7, 75)  // On day 75, a bus skips its last pickup, and isn't heard to be done.
   Env.arguments = ["--seed", "{seed}"]
   expect main.main() == 0
   lines = Stdout.out.lines().map(line => line.utf8_lossy())
@@ -98,9 +129,10 @@ test "the printed figures agree with a second count of the day" {
   town = copy shadow.town
   day = made_up_day.make(town, seed)
   left = pickups(town, made_up_day.run_buses(town, seed).0)
+  untold = untold_calls(town, day, left)
   shadow.play(day, (now, boards) => {
-    by_old.add(boards.by_old, left, now)
-    by_new.add(boards.by_new, left, now)
+    by_old.add(boards.by_old, left, untold, now)
+    by_new.add(boards.by_new, left, untold, now)
     for stop, board in boards.by_old {
       if reading(town, board) != reading(town, boards.by_new[stop]) { differing += 1 }
     }
@@ -112,6 +144,13 @@ test "the printed figures agree with a second count of the day" {
   expect row(lines, "time that they were shown so") == sides.map(side => 15 * side.promises.size)
   expect row(lines, "buses that left while not on the board")
     == sides.map(side => left.size - side.announced.size)
+  unjudged = sides.map(side => Int(side.unjudged.size))
+  if seed == 75 {
+    expect row(lines, "buses shown as Due, outcome unknown") == unjudged
+  } else {
+    expect unjudged == [0, 0] and not Stdout.out.contains("outcome unknown")
+  }
+
   expect row(lines, "all causes")[1] == 15 * differing
 
   // Each difference has the right length and outcome, and is counted in the row for its cause.
@@ -132,6 +171,8 @@ test "the printed figures agree with a second count of the day" {
     match left.get((bus, call)) {
       some(time) =>
         expect seconds_of_day(between(account, "It really left at ", ".")) == time - time % 60
+      none if untold.has((bus, call)) =>
+        expect account.ends_with("It may or may not have picked up here.")
       none => expect account.ends_with("It never picked up here.")
     }
 

@@ -2,7 +2,7 @@
 # Runs the built program, $PROGRAM, on real files and pipes, and on a long, dirty log.
 set -eu
 
-for seed in 1 56; do
+for seed in 1 56 75; do
   "$PROGRAM" --seed "$seed" > day
   "$PROGRAM" --seed "$seed" --print-log > day.log
   "$PROGRAM" --log day.log > replayed 2> err
@@ -14,6 +14,12 @@ mkfifo pipe
 cat day.log > pipe &
 "$PROGRAM" --log pipe > replayed
 cmp day replayed
+
+# Without its last 400 lines, which are pickups, seed 1's log blames the new board for no more buses.
+"$PROGRAM" --seed 1 --print-log | head -n -400 > cut.log
+"$PROGRAM" --log cut.log --longest 0 > out
+test "$(awk '/^buses shown as Due that/ { print $NF }' out)" = 0
+test "$(awk '/^buses shown as Due, outcome unknown/ { print $NF }' out)" = 394
 
 # Seed 1's day, with bus 101's clock put forward by this many seconds.
 with_fast_clock() {

@@ -15,7 +15,7 @@ for seed in 1 2 3 -9223372036854775808 9223372036854775807; do
   test "$printed" = "$(awk '/^all causes/ { print $3 }' day)"
 
   # The new board has fewer buses that count down to zero and don't come.
-  awk '/^buses shown as Due/ { is_better = $NF < $(NF - 1) } END { exit !is_better }' day
+  awk '/^buses shown as Due that/ { is_better = $NF < $(NF - 1) } END { exit !is_better }' day
 done
 
 code=0
