@@ -679,3 +679,27 @@ test "a bus that's done never picked up where the log has nothing on its last tr
 
     """
 }
+
+test "last night's done is set aside, and leaves its bus on the boards" {
+  log = """
+    hours 06:00 06:10
+    report 00:10:00 101 00:10:00 done 0
+    report 05:59:59 102 05:59:59 done 0
+
+    """
+
+  expect replay(log, ["--stop", "Harbor", "--at", "06:00:00"]) == 0
+  expect Stdout.out == """
+    Harbor, no difference
+        Old board at 06:00:00               New board
+        1  Hospital      06:00 scheduled    1  Hospital      06:00 scheduled
+        1  Hospital      06:20 scheduled    1  Hospital      06:20 scheduled
+        1  Hospital      06:40 scheduled    1  Hospital      06:40 scheduled
+
+    """
+
+  expect Log.lines == [
+    "shadow: line 2 is set aside: the bus can't be done before its first call",
+    "shadow: line 3 is set aside: the bus can't be done before its first call",
+  ]
+}
