@@ -63,6 +63,13 @@ spec fn is_possible(town: Timetable, report: Report) -> Bool {
   town.duties.get(report.bus) is some(duty) and report.is_possible(duty)
 }
 
+// Whether the report would take all of a bus's departures off the boards before any of them was due.
+spec fn ends_day_before_it_starts(town: Timetable, heard: Delivery) -> Bool {
+  town.duties.get(heard.report.bus) is some(duty)
+    and heard.report.next >= duty.calls.size > 0
+    and every call in duty.calls { heard.arrives < call.time }
+}
+
 fn delivery(town: Timetable, line: ReportLine) -> Delivery {
   claim if succeeds { is_possible(town, result.report) }
 
@@ -115,6 +122,10 @@ pub fn read(town: Timetable, contents: [u8]) -> DeskLog {
       and every at in 1..day.deliveries.size {
         day.deliveries[at - 1].arrives <= day.deliveries[at].arrives
       }
+  }
+
+  claim if succeeds {
+    every one in result.day.deliveries { not ends_day_before_it_starts(town, one) }
   }
 
   var hours: (Time, Time)? = none, deliveries = List<Delivery>(), pickups = Pickups()

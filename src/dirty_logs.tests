@@ -2,6 +2,7 @@
 import system { FakeDisk, FakeEnv, FakeLog, FakeStdin, FakeStdout }
 import ./board { Departure }
 import ./desk_log
+import ./fleet { Fleet }
 import ./log_writer { to_second }
 import ./main
 import ./old_desk { Desk }
@@ -139,4 +140,27 @@ test "what --at shows agrees with the listed differences" (
   } else {
     expect shown[..top] == ["{town.stops[stop]}, no difference"] and is_alike and not is_marked
   }
+}
+
+type AnyBus = Int where 0 <= it <= 7
+type AnyTime = Int where 0 <= it < 48 * hour
+type SecondsBefore = Int where 1 <= it <= 6 * hour
+type MinuteOfService = Int where 6 * 60 <= it <= 22 * 60
+
+test "a bus that's only heard to be done before its day starts keeps to the timetable" (
+  bus: AnyBus,
+  before: SecondsBefore,
+  sent: AnyTime,
+  from: MinuteOfService,
+) {
+  set_time_limit(120s)
+  var shadow = Shadow.new()
+  duty = copy shadow.town.duties[bus]
+  timetabled = Fleet.new(shadow.town)
+  log = "hours {call_name(from * minute)} {call_name((from + 1) * minute)}\n"
+    + "report {to_second(duty.calls[0].time - before)} {duty.bus} {to_second(sent)} done 0"
+
+  shadow.play(desk_log.read(shadow.town, log).day, (now, boards) => {
+    expect boards.by_new == timetabled.boards(now) and boards.by_old == boards.by_new
+  })
 }
