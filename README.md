@@ -80,8 +80,9 @@ scheduled time there.
   what really happened.
 
 A line is set aside if it names a bus or a call that the timetable lacks, a turn that can't be made,
-or a pickup that's at a trip's end or was already given. Neither board sees it. Each is named on
-standard error, and the printout ends with their count.
+or a pickup that's at a trip's end or was already given. So is a `done` report that arrives before
+its bus's first scheduled call. Neither board sees such a line. Each is named on standard error, and
+the printout ends with their count.
 
 A bus may go on naming its terminus, or the stop where it turns back, as NEXT while it waits there.
 Its DELAY then says when it got there. That has a limit: a waiting bus whose DELAY keeps growing
@@ -111,7 +112,8 @@ be within the day. They're headed by the whole difference that was going on, or 
 ## What's proved
 Of reading a log, whatever its bytes:
 - Reading it never panics. If it's accepted, its hours run forward, its reports are in order of
-  arrival, and each of them fits its bus's duty.
+  arrival, and each of them fits its bus's duty. No `done` among them arrived before its bus's first
+  call.
 - Looking a report up in the timetable loses nothing: it keeps its bus, times, next call, delay,
   skips and turn. Reading those from the line's text is only tested, and so is that every good line
   gets played.

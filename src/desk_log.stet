@@ -11,6 +11,7 @@ pub table Misfit  | message: LogLine {
   unknown_bus     | "the timetable has no such bus"
   unknown_call    | "the bus has no call at that time"
   impossible_turn | "the bus can't make that turn"
+  done_too_soon   | "the bus can't be done before its first call"
   trip_ends       | "a bus doesn't pick up where its trip ends"
   repeated_pickup | "that pickup was already given"
 }
@@ -63,7 +64,8 @@ spec fn is_possible(town: Timetable, report: Report) -> Bool {
   town.duties.get(report.bus) is some(duty) and report.is_possible(duty)
 }
 
-// Whether the report would take all of a bus's departures off the boards before any of them was due.
+// Whether the report would take all of a bus's departures off the boards before any of them was
+// due.
 spec fn ends_day_before_it_starts(town: Timetable, heard: Delivery) -> Bool {
   town.duties.get(heard.report.bus) is some(duty)
     and heard.report.next >= duty.calls.size > 0
@@ -99,6 +101,12 @@ fn delivery(town: Timetable, line: ReportLine) -> Delivery {
   // Every redraw searches the skips, so a line that repeats one mustn't make the list longer.
   for time in line.skips { report.skips.push_unique(find_call(duty, time)) }
   if line.turn is some(time) { report = with_turn(duty, report, find_call(duty, time)) }
+
+  // Such a report is left over from the night before.
+  if line.next is none and duty.calls.first() is some(first) and line.arrives < first.time {
+    fail Misfit.done_too_soon
+  }
+
   Delivery { arrives: line.arrives, report }
 }
 

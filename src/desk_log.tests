@@ -60,6 +60,11 @@ test misfit {
   "report 00:10:00 A 00:10:00 00:10 0 turn 00:10" => none
   "report 00:10:00 A 00:10:00 00:10 0 turn 00:25" => none
   "report 00:10:00 A 00:59:00 00:15 0"            => none  // The old desk will believe it.
+  "report 00:09:59 A 00:10:00 done 0"             => :done_too_soon
+  "report 00:10:00 A 00:09:59 done 0"             => none  // It goes by when the report arrived.
+  "report 00:17:59 B 00:17:59 done 0"             => :done_too_soon
+  "report 00:09:59 A 00:09:59 done 0 skip 00:16"  => :unknown_call
+  "report 00:09:59 A 00:09:59 00:10 0"            => none
   "left 00:10:00 C 00:10"                         => :unknown_bus
   "left 00:10:00 A 00:11"                         => :unknown_call
   "left 00:25:00 A 00:25"                         => :trip_ends

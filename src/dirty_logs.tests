@@ -46,6 +46,9 @@ fn Said.cuts_out(self, call: Int) -> Bool {
   @turn is some(last) and last < call < last / 5 * 10 + 9 - last
 }
 
+// Bus 102's first call is as the boards open.
+fn Said.is_done_too_soon(self) -> Bool { @next is none and @is_second_bus and @tick < 0 }
+
 fn call_name(time: Int) -> Text {
   "{(time / hour).zero_pad(2)}:{(time / minute % 60).zero_pad(2)}"
 }
@@ -68,7 +71,7 @@ test "no log makes the new board break a rule" (said: List<Said>) {
   set_time_limit(120s)
   var shadow = Shadow.new()
   found = desk_log.read(shadow.town, log_of(shadow.town, said))
-  possible = said.filter(one => not one.cuts_out(one.place()))
+  possible = said.filter(one => not one.cuts_out(one.place()) and not one.is_done_too_soon())
   expect found.set_aside.size == said.size - possible.size
 
   shadow.play(found.day, (now, boards) => {
