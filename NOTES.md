@@ -39,8 +39,9 @@
   ahead. Its age runs from then, and it says that the bus hadn't left NEXT by then.
 - Which of two reports is newer goes by SENT, even if they're dated ahead. So a second copy of a
   report doesn't keep its bus live for longer.
-- Of two reports sent in the same second, the one from further along counts as newer. If
-  they're from the same place too, the first to arrive stays.
+- Of two reports sent in the same second, the one from further along counts as newer. If they're
+  from the same place too, one with a skip or a turn counts as newer than one with neither.
+  Otherwise the first to arrive stays.
 - The new board ignores a report that's dated in the future, or that doesn't fit the bus's duty.
   It never ignores one for the size of its delay.
 - Each report is complete, so one that leaves out an earlier skip or turn withdraws it. Those in a

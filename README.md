@@ -126,7 +126,8 @@ Of the reports that reach the new board, for any timetable that's in order:
   changes no other bus.
 - A report that's dated over a minute ahead changes nothing that the new boards are drawn from.
 - A report never replaces one that's dated later. Of two from the same second, the one from further
-  along wins, and if they're from the same place, the first stays.
+  along wins. If they're from the same place, one with a skip or a turn wins over one with neither,
+  whichever arrives first, and otherwise the first stays.
 
 Of the new boards, for any reports. A bus's "newest report" is the one that those rules kept:
 - A bus is never shown at a stop that its newest report says it has passed or will skip, including

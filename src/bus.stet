@@ -16,11 +16,13 @@ pub type Receipt = kept | outdated | from_the_future | impossible
 pub fn Bus.new(take duty: Duty) -> Bus { Bus { duty } }
 
 // Whether the report has to replace the one that's held. It has to be possible, dated at most a
-// minute ahead, and either sent later, or sent in the same second from further along.
+// minute ahead, and either sent later, or sent in the same second from further along, or else from
+// the same second and place, with a skip or a turn where the held one has neither.
 pub spec fn Bus.must_keep(self, report: Report, now: Int) -> Bool {
   report.is_possible(@duty)
     and report.sent <= now + 60
-    and (@newest?.report is not some(held) or (report.sent, report.next) > (held.sent, held.next))
+    and (@newest?.report is not some(held)
+      or (report.sent, report.next, report.warns()) > (held.sent, held.next, held.warns()))
 }
 
 // This is the only way that a Bus changes.

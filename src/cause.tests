@@ -17,6 +17,10 @@ data Seen {
   newest: List<Report?>,
 }
 
+fn recency(report: Report) -> (Int, Int, Bool) {
+  (report.sent, report.next, report.skips.size > 0 or report.turn is not none)
+}
+
 // Plays the day, and gives each dispute with what was seen, once for each redraw that it lasted.
 fn disputes(edit shadow: Shadow, day: Day) -> List<(Dispute, Seen)> {
   var informed = Desk.open(), newest = List<Report?>(), delivered = 0
@@ -25,8 +29,7 @@ fn disputes(edit shadow: Shadow, day: Day) -> List<(Dispute, Seen)> {
   shadow.play(day, (now, boards) => {
     while day.deliveries.get(delivered) is some(delivery) and delivery.arrives <= now {
       report = delivery.report
-      if newest[report.bus] is not some(held)
-          or (report.sent, report.next) > (held.sent, held.next) {
+      if newest[report.bus] is not some(held) or recency(report) > recency(held) {
         newest[report.bus] = report
         informed.receive(report)
       }

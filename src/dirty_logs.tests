@@ -41,6 +41,7 @@ fn Said.bus(self) -> Size {
 fn Said.arrives(self) -> Int { opens + @tick * 10 }
 fn Said.sent(self) -> Int { @arrives() - @age * 10 }
 fn Said.place(self) -> Int { @next else 160 }
+fn Said.is_plain(self) -> Bool { @skips.is_empty() and @turn is none }
 
 fn Said.cuts_out(self, call: Int) -> Bool {
   @turn is some(last) and last < call < last / 5 * 10 + 9 - last
@@ -79,7 +80,8 @@ test "no log makes the new board break a rule" (said: List<Said>) {
     for shown in all {
       heard =
         possible.filter(one => one.bus() == shown.bus and one.age >= -6 and one.arrives() <= now)
-      newest = heard.sorted_by(one => (-one.sent(), -one.place(), one.arrives())).first()
+      newest =
+        heard.sorted_by(one => (-one.sent(), -one.place(), one.is_plain(), one.arrives())).first()
       expect shown.is_live == (newest is some(one) and now - min(one.sent(), one.arrives()) <= 120)
       if newest is some(one) {
         expect shown.call >= one.place() and not one.skips.any(call => call == shown.call)

@@ -18,14 +18,12 @@ pub fn Fleet.new(timetable: Timetable) -> Fleet {
   Fleet { buses: timetable.duties.map(duty => Bus.new(duty)), stop_count: timetable.stops.size }
 }
 
-spec fn warns(report: Report) -> Bool { report.skips.size > 0 or report.turn is not none }
-
 // Whether the bus's report is one that tells of a skip or a turn as recently as this one does, or
 // is later word that may have withdrawn it.
 spec fn heeds(bus: Bus, warning: Report) -> Bool {
   bus.newest?.report is some(held)
     and (held.sent, held.next) >= (warning.sent, warning.next)
-    and (warns(held) or (held.sent, held.next) != (warning.sent, warning.next))
+    and (held.warns() or (held.sent, held.next) != (warning.sent, warning.next))
 }
 
 pub fn Fleet.receive(edit self, report: Report, now: Time) -> Receipt {
@@ -87,12 +85,12 @@ pub fn Fleet.receive(edit self, report: Report, now: Time) -> Receipt {
   claim if @buses.get(report.bus) is some(bus)
       and report.sent <= now + 60
       and report.is_possible(bus.duty)
-      and warns(report) {
+      and report.warns() {
     heeds(bus, report)
   }
 
   claim every at, bus in old @buses {
-    if bus.newest?.report is some(held) and warns(held) { heeds(@buses[at], held) }
+    if bus.newest?.report is some(held) and held.warns() { heeds(@buses[at], held) }
   }
 
   if report.bus >= @buses.size { return :impossible }

@@ -28,6 +28,27 @@ test "of two reports from the same second and the same place, the first to arriv
   expect fleet.newest() == [first, none]
 }
 
+test "in such a tie, a report with a skip or a turn beats one with neither, but not another" {
+  plain = Report { bus: 0, sent: 900, next: 1 }
+  skipping = Report { ..plain, skips: [2] }
+  turning = Report { ..plain, turn: Turn { last: 2, resume: 5 } }
+  (first, second, kept) = each(
+    (plain, skipping, skipping),
+    (plain, turning, turning),
+    (skipping, plain, skipping),
+    (turning, plain, turning),
+    (skipping, turning, skipping),
+    (turning, Report { ..turning, skips: [1] }, turning),
+    (skipping, Report { ..plain, next: 2 }, Report { ..plain, next: 2 }),
+    (skipping, Report { ..plain, sent: 901 }, Report { ..plain, sent: 901 }),
+  )
+
+  var fleet = Fleet.new(village())
+  _ = fleet.receive(first, 905)
+  _ = fleet.receive(second, 906)
+  expect fleet.newest() == [kept, none]
+}
+
 test "a report is kept however late or early it says that the bus is" {
   var fleet = Fleet.new(village())
   delay = each(-48 * hour, -hour - 1, hour + 1, 5 * hour, 48 * hour)

@@ -80,7 +80,12 @@ fn model_departure(calls: [Call], heard: [Delivery], bus: Int, call: Int, now: I
   Call { stop, destination, time, .. } = calls[call]
   var shown = Departure { bus, call, stop, destination, time, is_live: false }
 
-  if heard.sorted_by(one => (-one.report.sent, -one.report.next)).first() is some(newest) {
+  newest_first = heard.sorted_by(one => {
+    is_plain = one.report.skips.is_empty() and one.report.turn is none
+    (-one.report.sent, -one.report.next, is_plain)
+  })
+
+  if newest_first.first() is some(newest) {
     report = newest.report
     if call < report.next or report.skips.has(call) { return none }
     if report.turn is some(turn) {

@@ -61,7 +61,15 @@ pub fn Report.fits(self, duty: Duty) -> Bool {
     and not @cuts_out(@next)
 }
 
-// Of two reports sent in the same second, the one from further along is the newer.
+// Whether it tells of a skip or a turn. This is for claims, which judge `has_skip_or_turn`.
+pub spec fn Report.warns(self) -> Bool { @skips.size > 0 or @turn is not none }
+
+fn Report.has_skip_or_turn(self) -> Bool { not @skips.is_empty() or @turn is not none }
+
+// Of two reports sent in the same second, the one from further along is the newer. If they're from
+// the same place too, one with a skip or a turn is newer than one with neither.
 pub fn Report.is_newer_than(self, other: Report) -> Bool {
-  @sent > other.sent or (@sent == other.sent and @next > other.next)
+  if @sent != other.sent { return @sent > other.sent }
+  if @next != other.next { return @next > other.next }
+  @has_skip_or_turn() and not other.has_skip_or_turn()
 }
