@@ -723,3 +723,20 @@ test "a skip isn't lost to a report from the same second and the same place" {
 
     """
 }
+
+test "a countdown of over 100 minutes widens its board" {
+  log = """
+    hours 22:00 22:01
+    report 22:00:00 701 22:00:00 21:42 7200
+
+    """
+
+  expect replay(log, ["--stop", "Stadium", "--at", "22:00:00"]) == 0 and Log.lines.is_empty()
+  expect Stdout.out == """
+    Stadium, no difference
+        Old board at 22:00:00                New board
+        7  Orchard Park   22:12 scheduled    7  Orchard Park   22:12 scheduled
+        7  Orchard Park 102 min live         7  Orchard Park 102 min live
+
+    """
+}
