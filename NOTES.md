@@ -73,6 +73,8 @@
 - The totals leave out the rows for an overdue bus and a fast clock when they're empty.
 - A `done` report is kept, and so can show that a bus never picked up, if its line isn't set aside.
   It doesn't matter how it's dated, whether a newer report follows it, or if it arrives after UNTIL.
+- A countdown of 100 minutes or more widens its board's column of times, on all of that board's
+  lines. If it's the old board, the new board and its heading move right by as much.
 - Nothing follows the boards of `--at`, not even the count of lines set aside.
 - Times after midnight print as a clock shows them. So a difference that's listed at 00:30:00 is
   asked for by `--at 24:30:00`.

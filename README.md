@@ -206,7 +206,8 @@ Apart from reading a log, the proofs cover the calls that return, so they don't 
 - **That a part of a log never says that a bus didn't come when it did.** Generated stretches of
   made-up days are checked against all of those days' pickups.
 - **The printout.** On four days, every total, and each difference's length and outcome, is checked
-  against a second count. The layout and the wording of a sign have examples.
+  against a second count. Generated boards test that the columns line up, and the wording of a sign
+  has examples.
 - **The Go module and the made-up day.**
 
 The new boards are also tested against a slow model. That the timetable is in order, and names only

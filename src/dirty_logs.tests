@@ -138,7 +138,8 @@ test "what --at shows agrees with the listed differences" (
   ) else panic("the boards are from another redraw")
   rows = shown[top + 1..].map(row => row.pad_end(80))
   is_marked = rows.any(row => row.has('*'))
-  is_alike = rows.all(row => row[4..38].trim() == row[40..].trim())
+  new_at = shown[top].find_bytes("New board") else panic("the new board has a heading")
+  is_alike = rows.all(row => row[4..new_at - 2].trim() == row[new_at..].trim())
 
   if listed.find_where(line => is_heading_for(line, time)) is some(at) {
     expect shown[..top] == listed[at..at + 2] and is_marked and not is_alike

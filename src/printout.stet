@@ -9,6 +9,8 @@ import ./score { Score }
 import ./sign
 import ./timetable { Time, Timetable, hour, minute }
 
+// These have room for "99 min", and a longer countdown widens both.
+const time_width = 6
 const board_width = 36
 
 // As in 07:42.
@@ -37,29 +39,40 @@ table explanation(cause: Cause) -> Str {
   :fast_clock    => "had a report dated in the future"
 }
 
-fn sign_text(line: sign.Line) -> Text {
-  when = match line.when {
-    :due => "   Due live"
-    :minutes_away(count) => "{count} min".pad_start(6) + " live"
-    :scheduled(at) => " {clock(at * minute)} scheduled"
+fn time_text(when: sign.When) -> Text {
+  match when {
+    :due => "Due"
+    :minutes_away(count) => "{count} min"
+    :scheduled(at) => clock(at * minute)
   }
+}
 
-  "{line.route.pad_end(2)} {line.destination.pad_end(12)} {when}"
+// How much wider than usual a board's column of times has to be, to fit its longest countdown.
+fn widening(shown: [Departure], now: Time) -> Int {
+  longest = shown.map(departure => time_text(sign.when(departure, now)).size).max() else return 0
+  max(longest - time_width, 0)
+}
+
+fn sign_text(line: sign.Line, widened_by: Int) -> Text {
+  time = time_text(line.when).pad_start(time_width + widened_by)
+  label = if line.when is :scheduled(_) { "scheduled" } else { "live" }
+  "{line.route.pad_end(2)} {line.destination.pad_end(12)} {time} {label}"
 }
 
 // One board, with a mark on any disputed departure.
 fn board_text(town: Timetable, shown: [Departure], now: Time, dispute: Dispute?) -> List<Text> {
   if shown.is_empty() { return ["  No more departures"] }
+  widened_by = widening(shown, now)
   shown.map(departure => {
     mark = if dispute is some(blamed) and blamed.is_about(departure) { "*" } else { " " }
-    "{mark} {sign_text(sign.line(town, departure, now))}"
+    "{mark} {sign_text(sign.line(town, departure, now), widened_by)}"
   })
 }
 
-fn side_by_side(left: [Text], right: [Text]) -> Text {
+fn side_by_side(left: [Text], right: [Text], left_width: Int) -> Text {
   var text = ""
   for at in 0..max(left.size, right.size) {
-    row = "  " + (left.get(at) else "").pad_end(board_width) + (right.get(at) else "")
+    row = "  " + (left.get(at) else "").pad_end(left_width) + (right.get(at) else "")
     text.add("{row.trim_end()}\n")
   }
 
@@ -67,9 +80,11 @@ fn side_by_side(left: [Text], right: [Text]) -> Text {
 }
 
 fn both_boards(town: Timetable, seen: Snapshot, dispute: Dispute?) -> Text {
-  side_by_side(["  Old board at {exact_clock(seen.at)}"], ["  New board"]) + side_by_side(
+  width = board_width + widening(seen.old_board, seen.at)
+  side_by_side(["  Old board at {exact_clock(seen.at)}"], ["  New board"], width) + side_by_side(
     board_text(town, seen.old_board, seen.at, dispute),
     board_text(town, seen.new_board, seen.at, dispute),
+    width,
   )
 }
 

@@ -14,8 +14,8 @@ test exact_clock {
 }
 
 test "a shorter board leaves a gap" {
-  expect side_by_side(["a"], ["b", "c"]) == "  {"a".pad_end(36)}b\n  {" ".repeat(36)}c\n"
-  expect side_by_side(["a", "b"], []) == "  a\n  b\n"
+  expect side_by_side(["a"], ["b", "c"], 36) == "  {"a".pad_end(36)}b\n  {" ".repeat(36)}c\n"
+  expect side_by_side(["a", "b"], [], 36) == "  a\n  b\n"
 }
 
 type AnyBus = Int where 0 <= it <= 7
