@@ -1,10 +1,14 @@
 # Notes
 
 ## Open questions
-- **Should a bus whose fast clock is put right be believed at once?** Its next reports can be dated
-  before the one that's held, and then they look just like older ones that arrived late. Rule 3 is
-  taken to win, so the new board passes over them, for a minute at most. A difference that comes of
-  it is put down to an older report.
+- **Should `done` stand for a later pickup in a log that's cut short within a bus's last trip?** It
+  does, so the pickups that were cut off count as "never". Without the last line of seed 1's log,
+  each board has one more Due bus that "didn't come", though it did.
+- **Should last night's other reports be set aside, like its `done`?** They aren't. After only
+  `report 00:10:00 101 00:10:00 21:54 0`, from its last terminus, bus 101 is off the boards all day.
+- **Which is a waiting bus's next trip, if it turns back at a trip's first call?** It's taken to be
+  the one that it joins, at that trip's end, so it needs two minutes more there. After
+  `report 08:59:00 101 08:59:00 08:00 0 turn 08:00`, its 09:00 is shown a minute late.
 
 ## Rules that must always hold
 1. I'm never shown a bus that has already passed my stop, or that will skip it.
@@ -39,6 +43,8 @@
   ahead. Its age runs from then, and it says that the bus hadn't left NEXT by then.
 - Which of two reports is newer goes by SENT, even if they're dated ahead. So a second copy of a
   report doesn't keep its bus live for longer.
+- When a fast clock is put right, the new board passes over the reports that are dated before the
+  one that it holds, for a minute at most. A difference that comes of it is an older report.
 - Of two reports sent in the same second, the one from further along counts as newer. If they're
   from the same place too, one with a skip or a turn counts as newer than one with neither.
   Otherwise the first to arrive stays.
@@ -71,8 +77,8 @@
 - If a waiting bus is still there after both its next trip's scheduled start and its two minutes,
   what would be a carried delay on that trip is an overdue bus. On later trips it's a carried delay.
 - The totals leave out the rows for an overdue bus and a fast clock when they're empty.
-- A `done` report is kept, and so can show that a bus never picked up, if its line isn't set aside.
-  It doesn't matter how it's dated, whether a newer report follows it, or if it arrives after UNTIL.
+- Any `done` report that isn't set aside can stand for a later pickup. It doesn't matter how it's
+  dated, whether a newer report follows it, or if it arrives after UNTIL.
 - A countdown of 100 minutes or more widens its board's column of times, on all of that board's
   lines. If it's the old board, the new board and its heading move right by as much.
 - Nothing follows the boards of `--at`, not even the count of lines set aside.

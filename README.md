@@ -76,8 +76,8 @@ scheduled time there.
   follow, then at most one `turn CALL`, where the bus turns back and joins its next trip. Reports
   are heard in order of arrival, with ties in the file's order, even those from before FROM.
 - `left TIME BUS CALL` says when the bus really picked up. "Buses that left while not on the board"
-  counts only those after FROM and no later than UNTIL. If none are kept, nothing is printed about
-  what really happened.
+  counts only those after FROM and no later than UNTIL. If no `left` line is kept, nothing is
+  printed about what really happened.
 
 A line is set aside if it names a bus or a call that the timetable lacks, a turn that can't be made,
 or a pickup that's at a trip's end or was already given. So is a `done` report that arrives before
@@ -85,13 +85,16 @@ its bus's first scheduled call. Neither board sees such a line. Each is named on
 the printout ends with their count.
 
 A bus may go on naming its terminus, or the stop where it turns back, as NEXT while it waits there.
-Its DELAY then says when it got there. That has a limit: a waiting bus whose DELAY keeps growing
-looks as if it's still on its way.
+Its DELAY then says when it got there.
 
 Bus clocks drift, so the new board believes a report that's dated up to 60 seconds after it arrived,
 as of the second when it arrived. One that's dated further ahead is believed by the old desk, and
 ignored by the new board. While the old desk holds one of those, any difference over that bus is put
 down to a "fast clock".
+
+There are two limits to what reports can show:
+- A slow clock looks like silence.
+- A waiting bus whose DELAY keeps growing looks as if it's still on its way.
 
 A file that can't be read, a malformed line, or a missing or second `hours` prints nothing. Standard
 error says why, and names the first such line.
@@ -136,11 +139,11 @@ Of the new boards, for any reports. A bus's "newest report" is the one that thos
 - A live time is exactly what the newest report implies. For the rest of its trip, the bus is as
   late as it says, or as overdue as it was at its next call when it reported, whichever is more. It
   starts no trip early. It starts each later trip on time, or two minutes after it ends the one
-  before, whichever is later, and keeps that delay to the trip's end. If it's already waiting, those
-  two minutes run from when it got there, and it starts no sooner than the second that its report
-  speaks for.
-- If a waiting bus got there at least two minutes before its next trip, then until it's due to leave
-  it's shown at its scheduled times for all of that trip.
+  before, whichever is later, and keeps that delay to the trip's end. If it's already waiting, its
+  next trip's two minutes run from when it got there, and that trip starts no sooner than the second
+  that its report speaks for.
+- If a waiting bus says that it got there at least two minutes before it's due to join its next
+  trip, then until that time it's shown at its scheduled times for all of that trip.
 - No live bus is promised sooner than its reported delay allows, on this trip or a later one.
 - A fast clock doesn't make a bus late if its newest report says that it's on time, and arrived by
   the time that it was due at its next call. For the rest of that trip it's shown at its scheduled
@@ -203,8 +206,9 @@ Apart from reading a log, the proofs cover the calls that return, so they don't 
 - **That the blame and the cause are recorded as they were found.** Whole days test each cause
   against what the bus really did, and against a second Go desk that gets no overtaken reports.
   Generated reports, of kinds that no made-up bus sends, are tested against that desk too.
-- **That a part of a log never says that a bus didn't come when it did.** Generated stretches of
-  made-up days are checked against all of those days' pickups.
+- **That a log of a stretch of time never says that a bus didn't come when it did.** Generated
+  stretches of made-up days are checked against all of those days' pickups. A log that has a bus's
+  `done`, and only some of its last trip's pickups, can still say so.
 - **The printout.** On four days, every total, and each difference's length and outcome, is checked
   against a second count. Generated boards test that the columns line up, and the wording of a sign
   has examples.

@@ -93,3 +93,7 @@ These are new, and like the eight above they follow the written rules. The worst
 14. **A bus that has turned is shown early if it stops mentioning the turn.** After
     `report 08:29:30 101 08:29:30 08:37 -300 turn 08:17`, Station's new board holds it to 08:37. The
     same report at 08:30:00 without the turn makes that "2 min". Do real buses go on sending it?
+
+## Since those reviews
+Points 7, 9, 10 and 12 are fixed, and so are the wrong totals in 1. The owner has left the rest as
+they are.

@@ -15,7 +15,7 @@ cat day.log > pipe &
 "$PROGRAM" --log pipe > replayed
 cmp day replayed
 
-# Without its last 400 lines, which are pickups, seed 1's log blames the new board for no more buses.
+# Without its last 400 pickups, seed 1's log still blames the new board for no bus.
 "$PROGRAM" --seed 1 --print-log | head -n -400 > cut.log
 "$PROGRAM" --log cut.log --longest 0 > out
 test "$(awk '/^buses shown as Due that/ { print $NF }' out)" = 0
