@@ -92,10 +92,6 @@ as of the second when it arrived. One that's dated further ahead is believed by 
 ignored by the new board. While the old desk holds one of those, any difference over that bus is put
 down to a "fast clock".
 
-There are two limits to what reports can show:
-- A slow clock looks like silence.
-- A waiting bus whose DELAY keeps growing looks as if it's still on its way.
-
 A file that can't be read, a malformed line, or a missing or second `hours` prints nothing. Standard
 error says why, and names the first such line.
 
@@ -111,6 +107,14 @@ be within the day. They're headed by the whole difference that was going on, or 
       * 1  Hospital        Due live         1  Harbor        5 min live
         1  Harbor        5 min live       * 1  Hospital     11 min live
         1  Hospital     18 min live         1  Hospital     19 min live
+
+## Limits
+- A slow clock looks like silence.
+- A waiting bus whose DELAY keeps growing looks as if it's still on its way.
+- A waiting bus that turns back at a trip's first call may be shown up to two minutes late.
+- A log that has a bus's `done`, but only some of its last trip's pickups, says "never" of the
+  missing ones.
+- Last night's reports, other than `done`, are taken as today's, so start a log after them.
 
 ## What's proved
 Of reading a log, whatever its bytes:
