@@ -1,29 +1,20 @@
 // Checks what's printed for a part of a made-up day's log against what really happened that day.
-import system { FakeDisk, FakeEnv, FakeLog, FakeStdin, FakeStdout }
+import ./command/runner
 import ./day { Day }
 import ./log_writer
 import ./made_up_day
-import ./main
 import ./old_desk { Desk }
 import ./timetable { Timetable, hour, minute }
 
-with Env = FakeEnv.new(), Log = FakeLog.new(), Stdout, Console = FakeStdout.new()
-with Fs, Disk, FileInfo, FileControl = FakeDisk.new(), Stdin = FakeStdin.new("")
-
-// Each difference's sentences, and each board's count of Due buses that didn't come.
+// Each difference's sentences, and each board's count of Due buses that didn't come. A log with no
+// pickups has no such count.
 data Verdicts { accounts: List<Text>, did_not_come: List<Int> }
 
 fn verdicts(town: Timetable, day: Day) -> Verdicts {
-  Stdout.out = []
-  Fs.files["day.log"] = log_writer.write(town, day).into_bytes()
-  Env.arguments = ["--log", "day.log"]
-  expect main.main() == 0
-  lines = Stdout.out.lines().map(line => line.utf8_lossy())
+  output = runner.replay(log_writer.write(town, day)).printout()
   Verdicts {
-    accounts: lines.filter(line => line.starts_with("  Bus ")),
-    did_not_come: lines
-      .filter(line => line.contains("that didn't come"))
-      .flat_map(line => line.words().filter_map(word => word.to_int())),
+    accounts: runner.differences(output).map(one => one.account),
+    did_not_come: runner.row(output, "buses shown as Due that didn't come") else [],
   }
 }
 

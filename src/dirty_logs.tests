@@ -1,16 +1,12 @@
 // Tries what must hold of any log, on generated ones that say things no made-up bus would.
-import system { FakeDisk, FakeEnv, FakeLog, FakeStdin, FakeStdout }
 import ./board { Departure }
+import ./command/runner
 import ./desk_log
 import ./fleet { Fleet }
 import ./log_writer { to_second }
-import ./main
 import ./old_desk { Desk }
 import ./shadow { Shadow }
 import ./timetable { Timetable, hour, minute }
-
-with Env = FakeEnv.new(), Log = FakeLog.new(), Stdout, Console = FakeStdout.new()
-with Fs, Disk, FileInfo, FileControl = FakeDisk.new(), Stdin = FakeStdin.new("")
 
 // The boards are open for four minutes, and reports come from a minute before that.
 const opens = 6 * hour + 20 * minute
@@ -106,13 +102,6 @@ test "a report that's dated over a minute ahead never changes a new board" (said
   expect new_boards(said) == new_boards(said.filter(one => one.sent() <= one.arrives() + 60))
 }
 
-fn printed(options: [Text]) -> List<Text> {
-  Stdout.out = []
-  Env.arguments = ["--log", "day.log"] + options
-  expect main.main() == 0
-  Stdout.out.lines().map(line => line.utf8_lossy())
-}
-
 // Whether this is the first line of a difference that was going on at this time.
 fn is_heading_for(line: Str, time: Str) -> Bool {
   [_, span, _] = line.split_text(", ").list() else return false
@@ -127,10 +116,12 @@ test "what --at shows agrees with the listed differences" (
 ) {
   set_time_limit(120s)
   town = Desk.open().timetable()
-  Fs.files["day.log"] = log_of(town, said).into_bytes()
+  log = log_of(town, said)
   time = to_second(opens + second)
-  listed = printed(["--stop", town.stops[stop]])
-  shown = printed(["--stop", town.stops[stop], "--at", time])
+  whole = runner.replay(log, ["--stop", town.stops[stop]])
+  moment = runner.replay(log, ["--stop", town.stops[stop], "--at", time])
+  expect whole.exit_code == 0 and moment.exit_code == 0
+  shown = moment.output.lines()
 
   // Each row has the old board's line and then the new one's, and each of those may have a mark.
   top = shown.find_where(
@@ -141,8 +132,9 @@ test "what --at shows agrees with the listed differences" (
   new_at = shown[top].find_bytes("New board") else panic("the new board has a heading")
   is_alike = rows.all(row => row[4..new_at - 2].trim() == row[new_at..].trim())
 
-  if listed.find_where(line => is_heading_for(line, time)) is some(at) {
-    expect shown[..top] == listed[at..at + 2] and is_marked and not is_alike
+  listed = runner.differences(whole.output)
+  if listed.first_where(one => is_heading_for(one.heading, time)) is some(found) {
+    expect shown[..top] == [found.heading, found.account] and is_marked and not is_alike
   } else {
     expect shown[..top] == ["{town.stops[stop]}, no difference"] and is_alike and not is_marked
   }

@@ -1,22 +1,5 @@
 // Runs the command on logs.
-import system { FakeDisk, FakeEnv, FakeLog, FakeStdin, FakeStdout }
-import ./main
-
-with Env = FakeEnv.new(), Log = FakeLog.new(), Stdout, Console = FakeStdout.new()
-with Fs, Disk, FileInfo, FileControl = FakeDisk.new(), Stdin = FakeStdin.new("")
-
-// Gives the exit code, and leaves just this run's output in Stdout and Log.
-fn run(arguments: [Text]) -> u8 {
-  Stdout.out = []
-  Log.lines = []
-  Env.arguments = copy arguments
-  main.main()
-}
-
-fn replay(log: [u8], options: [Text] = []) -> u8 {
-  Fs.files["day.log"] = copy log
-  run(["--log", "day.log"] + options)
-}
+import ./command/runner { Run, replay, run }
 
 test "a log with pickups is judged against them" {
   log = """
@@ -31,8 +14,7 @@ test "a log with pickups is judged against them" {
 
     """
 
-  expect replay(log, ["--stop", "Hospital"]) == 0
-  expect Stdout.out == """
+  expect replay(log, ["--stop", "Hospital"]).printout() == """
     Hospital, 08:30:00 to 08:34:00, for 4m 00s
       Bus 101, scheduled for 08:30, was still late from an earlier trip. It really left at 08:36.
         Old board at 08:30:00               New board
@@ -55,8 +37,6 @@ test "a log with pickups is judged against them" {
     buses that left while not on the board          0          0
 
     """
-
-  expect Log.lines.is_empty()
 }
 
 test "a log may be in any order, and needn't say what really happened" {
@@ -70,8 +50,7 @@ test "a log may be in any order, and needn't say what really happened" {
 
     """
 
-  expect replay(log.replace("\n", "\r\n"), ["--stop", "Fish Market"]) == 0
-  expect Stdout.out == """
+  expect replay(log.replace("\n", "\r\n"), ["--stop", "Fish Market"]).printout() == """
     Fish Market, 08:07:15 to 08:07:45, for 30s
       Bus 101, scheduled for 08:06, had an old report arrive late.
         Old board at 08:07:15               New board
@@ -109,8 +88,9 @@ test "lines that don't fit the timetable are set aside, named and counted" {
 
     """
 
-  expect replay(log, ["--stop", "Town Hall"]) == 0
-  expect Stdout.out == """
+  played = replay(log, ["--stop", "Town Hall"])
+  expect played.exit_code == 0
+  expect played.output == """
     Town Hall, 08:20:00 to 08:21:00, for 1m 00s
       Bus 101, scheduled for 08:12, was turning back early.
         Old board at 08:20:00               New board
@@ -131,7 +111,7 @@ test "lines that don't fit the timetable are set aside, named and counted" {
 
     """
 
-  expect Log.lines == [
+  expect played.errors == [
     "shadow: line 3 is set aside: the timetable has no such bus",
     "shadow: line 4 is set aside: the bus has no call at that time",
     "shadow: line 5 is set aside: the bus can't make that turn",
@@ -147,8 +127,7 @@ test "a report from the future is a fast clock" {
 
     """
 
-  expect replay(log, ["--stop", "Stadium"]) == 0
-  expect Stdout.out == """
+  expect replay(log, ["--stop", "Stadium"]).printout() == """
     Stadium, 09:00:15 to 09:00:45, for 30s
       Bus 701, scheduled for 09:42, had a report dated in the future.
         Old board at 09:00:15               New board
@@ -177,8 +156,7 @@ test "a bus whose clock is 20 seconds fast is live on both boards" {
 
     """
 
-  expect replay(log, ["--stop", "Fish Market", "--at", "08:02:00"]) == 0 and Log.lines.is_empty()
-  expect Stdout.out == """
+  expect replay(log, ["--stop", "Fish Market", "--at", "08:02:00"]).printout() == """
     Fish Market, no difference
         Old board at 08:02:00               New board
         1  Harbor        08:08 scheduled    1  Harbor        08:08 scheduled
@@ -197,8 +175,7 @@ test "a report may be dated 60 seconds ahead, but not 61" {
 
     """
 
-  expect replay(log, ["--stop", "Stadium"]) == 0 and Log.lines.is_empty()
-  expect Stdout.out == """
+  expect replay(log, ["--stop", "Stadium"]).printout() == """
     Stadium, 09:00:30 to 09:01:00, for 30s
       Bus 702, scheduled for 09:12, had a report dated in the future.
         Old board at 09:00:30               New board
@@ -226,8 +203,7 @@ test "a report that's dated ahead keeps its bus live for two minutes after it ar
 
     """
 
-  expect replay(log, ["--stop", "Fish Market"]) == 0 and Log.lines.is_empty()
-  expect Stdout.out == """
+  expect replay(log, ["--stop", "Fish Market"]).printout() == """
     Fish Market, 08:02:15 to 08:03:00, for 45s
       Bus 101, scheduled for 08:06, had gone silent.
         Old board at 08:02:15               New board
@@ -256,8 +232,7 @@ test "a bus with a fast clock is overdue only once it really is" {
 
     """
 
-  expect replay(log, ["--stop", "Town Hall"]) == 0 and Log.lines.is_empty()
-  expect Stdout.out == """
+  expect replay(log, ["--stop", "Town Hall"]).printout() == """
     Town Hall, 08:07:30 to 08:08:00, for 30s
       Bus 101, scheduled for 08:12, was later than it said.
         Old board at 08:07:30               New board
@@ -286,8 +261,7 @@ test "a fast clock's skips and turn count like any other's" {
 
     """
 
-  expect replay(log, ["--stop", "Town Hall"]) == 0 and Log.lines.is_empty()
-  expect Stdout.out == """
+  expect replay(log, ["--stop", "Town Hall"]).printout() == """
     Town Hall, 08:07:00 to 08:07:30, for 30s
       Bus 101, scheduled for 08:12, was going to skip this stop.
         Old board at 08:07:00               New board
@@ -325,8 +299,7 @@ test "a fast clock's delay is carried into the next trip" {
 
     """
 
-  expect replay(log, ["--stop", "Hospital"]) == 0 and Log.lines.is_empty()
-  expect Stdout.out == """
+  expect replay(log, ["--stop", "Hospital"]).printout() == """
     Hospital, 08:30:00 to 08:33:00, for 3m 00s
       Bus 101, scheduled for 08:30, was still late from an earlier trip. It really left at 08:36.
         Old board at 08:30:00               New board
@@ -361,8 +334,7 @@ test "a report that's minutes ahead is a fast clock, among others that are belie
 
     """
 
-  expect replay(log, ["--stop", "Fish Market"]) == 0 and Log.lines.is_empty()
-  expect Stdout.out == """
+  expect replay(log, ["--stop", "Fish Market"]).printout() == """
     Fish Market, 08:02:30 to 08:03:00, for 30s
       Bus 101, scheduled for 08:06, had a report dated in the future.
         Old board at 08:02:30               New board
@@ -393,8 +365,7 @@ test "a stuck bus stays Due on both boards" {
 
     """
 
-  expect replay(log, ["--longest", "0"]) == 0
-  expect Stdout.out == """
+  expect replay(log, ["--longest", "0"]).printout() == """
     Cause, at all stops  Differences  In all  Longest
     silent bus                     0      0s        -
     skipped stop                   0      0s        -
@@ -415,27 +386,31 @@ test "a stuck bus stays Due on both boards" {
 
 test "a pickup counts as missed only if it's after the start, and no later than the end" {
   (time, missed) = each(("08:00:00", 0), ("08:00:01", 1), ("08:01:00", 1), ("08:01:01", 0))
-  expect replay("hours 08:00 08:01\nleft {time} 101 07:06") == 0
-  expect Stdout.out.ends_with("not on the board          {missed}          {missed}\n")
+  expect replay("hours 08:00 08:01\nleft {time} 101 07:06")
+    .printout()
+    .ends_with("not on the board          {missed}          {missed}\n")
 }
 
 test "a bus with no pickup at a call never picked up there, if it has one before and one after" {
   log = "hours 08:00 08:01\nreport 08:00:00 101 08:00:00 08:06 0 skip 08:06\n"
   (before, after) = ("left 06:00:00 101 06:00\n", "left 09:00:00 101 09:00\n")
   options = each<List<Text>>([], ["--stop", "Fish Market", "--at", "08:00:00"])
-  expect replay(log + before + after, options) == 0
-  expect Stdout.out.contains("was going to skip this stop. It never picked up here.\n")
-  expect replay(log + each(before, after), options) == 0
-  expect Stdout.out.contains("skip this stop. It may or may not have picked up here.\n")
+  expect replay(log + before + after, options)
+    .printout()
+    .contains("was going to skip this stop. It never picked up here.\n")
+  expect replay(log + each(before, after), options)
+    .printout()
+    .contains("skip this stop. It may or may not have picked up here.\n")
 }
 
 test "the row for unknown outcomes is printed if just one board has any" {
   log = "hours 08:06 08:07\nleft 08:00:00 101 08:00\n"
-  expect replay(log + "report 08:06:00 101 08:06:00 08:06 0 skip 08:06") == 0
-  expect Stdout.out.ends_with("buses shown as Due, outcome unknown             1          0\n")
+  expect replay(log + "report 08:06:00 101 08:06:00 08:06 0 skip 08:06")
+    .printout()
+    .ends_with("buses shown as Due, outcome unknown             1          0\n")
   expect replay(log + "report 08:06:00 101 08:06:00 08:06 0\nreport 08:06:00 101 08:05:00 08:06 99")
-    == 0
-  expect Stdout.out.ends_with("buses shown as Due, outcome unknown             0          1\n")
+    .printout()
+    .ends_with("buses shown as Due, outcome unknown             0          1\n")
 }
 
 test "a log that can't be used prints nothing, and names only its first bad line" {
@@ -451,28 +426,22 @@ test "a log that can't be used prints nothing, and names only its first bad line
     ("left 08:00:00 999 08:00", "the log doesn't give its hours"),
   )
 
-  expect replay(log) == 2 and Stdout.out == ""
-  expect Log.lines == ["shadow: {why}"]
+  expect replay(log) == Run { exit_code: 2, output: "", errors: ["shadow: {why}"] }
 }
 
 test "a file that can't be read is refused" {
-  expect run(["--log", "gone.log"]) == 2 and Stdout.out == ""
-  expect Log.lines == [`shadow: "gone.log": no such file or folder`]
+  expect run(["--log", "gone.log"])
+    == Run { exit_code: 2, output: "", errors: [`shadow: "gone.log": no such file or folder`] }
 }
 
 test "--log can't be used with --seed, even the usual one" {
-  expect replay("hours 08:00 08:01", ["--seed", "1"]) == 2 and Stdout.out == ""
-  expect Log.lines.any(line => line.contains("--log can't be used with --seed"))
+  expect replay("hours 08:00 08:01", ["--seed", "1"]).is_refused("--log can't be used with --seed")
 }
 
 test "replaying a made-up day's log prints what that day prints" {
   set_time_limit(120s)
-  expect run(["--seed", "3"]) == 0
-  printed = copy Stdout.out
-  expect run(["--seed", "3", "--print-log"]) == 0
-  log = copy Stdout.out
-  expect replay(log) == 0
-  expect Stdout.out == printed and Log.lines.is_empty()
+  log = run(["--seed", "3", "--print-log"]).printout()
+  expect replay(log).printout() == run(["--seed", "3"]).printout()
 }
 
 test "--at says so if the boards didn't differ at the last redraw" {
@@ -483,8 +452,7 @@ test "--at says so if the boards didn't differ at the last redraw" {
 
     """
 
-  expect replay(log, ["--stop", "fish market", "--at", "08:02:14"]) == 0
-  expect Stdout.out == """
+  expect replay(log, ["--stop", "fish market", "--at", "08:02:14"]).printout() == """
     Fish Market, no difference
         Old board at 08:02:00               New board
         1  Hospital      6 min live         1  Hospital      6 min live
@@ -497,8 +465,7 @@ test "--at says so if the boards didn't differ at the last redraw" {
 test "--at takes any time from the day's start until just before its end" {
   (time, redraw) =
     each(("23:59:00", "23:59:00"), ("24:00:15", "00:00:15"), ("24:00:59", "00:00:45"))
-  expect replay("hours 23:59 24:01", ["--stop", "Harbor", "--at", time]) == 0
-  expect Stdout.out == """
+  expect replay("hours 23:59 24:01", ["--stop", "Harbor", "--at", time]).printout() == """
     Harbor, no difference
         Old board at {redraw}               New board
         No more departures                  No more departures
@@ -508,16 +475,17 @@ test "--at takes any time from the day's start until just before its end" {
 
 test "--at refuses any other time" {
   time = each("23:58:59", "24:01:00", "00:00:15", "48:00:00", "24:00", "noon", "")
-  expect replay("hours 23:59 24:01", ["--stop", "Harbor", "--at", time]) == 2 and Stdout.out == ""
-  expect Log.lines[0].contains("--at has to be a time from 23:59:00, and before 24:01:00")
+  expect replay("hours 23:59 24:01", ["--stop", "Harbor", "--at", time])
+    .is_refused("--at has to be a time from 23:59:00, and before 24:01:00")
 }
 
 test "nothing follows --at's boards, though a line that's set aside is still named" {
   options: List<Text> = ["--stop", "Harbor", "--at", "08:00:00"]
-  expect replay("hours 08:00 08:01", options) == 0
-  clean = copy Stdout.out
-  expect replay("hours 08:00 08:01\nleft 08:00:00 999 08:00", options) == 0 and Stdout.out == clean
-  expect Log.lines == ["shadow: line 2 is set aside: the timetable has no such bus"]
+  expect replay("hours 08:00 08:01\nleft 08:00:00 999 08:00", options) == Run {
+    exit_code: 0,
+    output: replay("hours 08:00 08:01", options).printout(),
+    errors: ["shadow: line 2 is set aside: the timetable has no such bus"],
+  }
 }
 
 test "a punctual bus that's waiting at its terminus is Due as it leaves" {
@@ -527,8 +495,7 @@ test "a punctual bus that's waiting at its terminus is Due as it leaves" {
 
     """
 
-  expect replay(log, ["--stop", "Hospital", "--at", "08:30:00"]) == 0 and Log.lines.is_empty()
-  expect Stdout.out == """
+  expect replay(log, ["--stop", "Hospital", "--at", "08:30:00"]).printout() == """
     Hospital, no difference
         Old board at 08:30:00               New board
         1  Harbor          Due live         1  Harbor          Due live
@@ -550,8 +517,7 @@ test "a waiting bus has a carried delay if it got in late, and is overdue if it 
 
     """
 
-  expect replay(log, ["--stop", "Station"]) == 0 and Log.lines.is_empty()
-  expect Stdout.out == """
+  expect replay(log, ["--stop", "Station"]).printout() == """
     Station, 08:31:00 to 08:33:00, for 2m 00s
       Bus 101, scheduled for 08:37, was still late from an earlier trip.
         Old board at 08:31:00               New board
@@ -593,8 +559,7 @@ test "a bus that's waiting where it turns back joins its next trip on time" {
 
     """
 
-  expect replay(log, ["--stop", "Town Hall", "--at", "08:37:00"]) == 0 and Log.lines.is_empty()
-  expect Stdout.out == """
+  expect replay(log, ["--stop", "Town Hall", "--at", "08:37:00"]).printout() == """
     Town Hall, no difference
         Old board at 08:37:00               New board
         1  Harbor        5 min live         1  Harbor        5 min live
@@ -613,8 +578,7 @@ test "a bus may or may not have picked up after its last pickup in the log" {
 
     """
 
-  expect replay(log, ["--stop", "Fish Market"]) == 0 and Log.lines.is_empty()
-  expect Stdout.out == """
+  expect replay(log, ["--stop", "Fish Market"]).printout() == """
     Fish Market, 08:05:30 to 08:08:00, for 2m 30s
       Bus 101, scheduled for 08:06, was turning back early. It may or may not have picked up here.
         Old board at 08:07:45               New board
@@ -654,8 +618,7 @@ test "a bus that's done never picked up where the log has nothing on its last tr
 
     """
 
-  expect replay(log, ["--stop", "Town Hall"]) == 0 and Log.lines.is_empty()
-  expect Stdout.out == """
+  expect replay(log, ["--stop", "Town Hall"]).printout() == """
     Town Hall, 21:40:00 to 21:42:15, for 2m 15s
       Bus 101, scheduled for 21:42, was going to skip this stop. It never picked up here.
         Old board at 21:40:00               New board
@@ -688,8 +651,9 @@ test "last night's done is set aside, and leaves its bus on the boards" {
 
     """
 
-  expect replay(log, ["--stop", "Harbor", "--at", "06:00:00"]) == 0
-  expect Stdout.out == """
+  played = replay(log, ["--stop", "Harbor", "--at", "06:00:00"])
+  expect played.exit_code == 0
+  expect played.output == """
     Harbor, no difference
         Old board at 06:00:00               New board
         1  Hospital      06:00 scheduled    1  Hospital      06:00 scheduled
@@ -698,7 +662,7 @@ test "last night's done is set aside, and leaves its bus on the boards" {
 
     """
 
-  expect Log.lines == [
+  expect played.errors == [
     "shadow: line 2 is set aside: the bus can't be done before its first call",
     "shadow: line 3 is set aside: the bus can't be done before its first call",
   ]
@@ -712,8 +676,7 @@ test "a skip isn't lost to a report from the same second and the same place" {
 
     """
 
-  expect replay(log, ["--stop", "Fish Market", "--at", "08:01:15"]) == 0 and Log.lines.is_empty()
-  expect Stdout.out == """
+  expect replay(log, ["--stop", "Fish Market", "--at", "08:01:15"]).printout() == """
     Fish Market, 08:01:15 to 08:05:00, for 3m 45s
       Bus 101, scheduled for 08:06, was going to skip this stop.
         Old board at 08:01:15               New board
@@ -731,8 +694,7 @@ test "a countdown of over 100 minutes widens its board" {
 
     """
 
-  expect replay(log, ["--stop", "Stadium", "--at", "22:00:00"]) == 0 and Log.lines.is_empty()
-  expect Stdout.out == """
+  expect replay(log, ["--stop", "Stadium", "--at", "22:00:00"]).printout() == """
     Stadium, no difference
         Old board at 22:00:00                New board
         7  Orchard Park   22:12 scheduled    7  Orchard Park   22:12 scheduled

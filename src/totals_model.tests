@@ -1,14 +1,11 @@
 // Works out a day's printed figures another way, and compares them with what the command prints.
-import system { FakeEnv, FakeLog, FakeStdout }
 import ./board { Departure }
+import ./command/runner { Listed, figure, row }
 import ./day { Day }
 import ./journey { Journey }
 import ./made_up_day
-import ./main
 import ./shadow { Shadow }
 import ./timetable { Timetable }
-
-with Env = FakeEnv.new(), Log = FakeLog.new(), Stdout, Console = FakeStdout.new()
 
 type Pickups = Map<(Int, Int), Int>  // When each bus left each call at which someone could board.
 
@@ -83,20 +80,6 @@ fn reading(town: Timetable, board: [Departure]) -> List<(Text, Int, Int, Bool)> 
   )
 }
 
-// The figures in the printed row that has this title. A length is in seconds, and "-" is left out.
-fn row(lines: [Text], title: Str) -> List<Int> {
-  line = lines.first_where(one => one.starts_with(title)) else panic("there's no such row")
-  cells = line[title.size..].split_text("  ").map(cell => cell.trim())
-  cells.filter(cell => cell != "" and cell != "-").map(cell => figure(cell))
-}
-
-fn figure(cell: Str) -> Int {
-  cell.words().list().sum(word => {
-    unit = if word.ends_with("h") { 3600 } else if word.ends_with("m") { 60 } else { 1 }
-    unit * (word.trim_chars(ascii_set("hms")).to_int() else panic("that isn't a figure"))
-  })
-}
-
 // Reads 07:42 or 07:42:15.
 fn seconds_of_day(clock: Str) -> Int {
   parts = clock.split(':').map(part => part.to_int() else panic("that isn't a time"))
@@ -121,9 +104,7 @@ const wordings: List<(Text, Text)> = [
 test "the printed figures agree with a second count of the day" {
   set_time_limit(120s)
   seed = each(2, 56, -7, 75)  // On day 75, a bus skips its last pickup, and isn't heard to be done.
-  Env.arguments = ["--seed", "{seed}"]
-  expect main.main() == 0
-  lines = Stdout.out.lines().map(line => line.utf8_lossy())
+  output = runner.run(["--seed", "{seed}"]).printout()
 
   var shadow = Shadow.new(), by_old = Marks {}, by_new = Marks {}, differing = 0
   town = copy shadow.town
@@ -139,29 +120,28 @@ test "the printed figures agree with a second count of the day" {
   })
 
   sides = [by_old, by_new]
-  expect row(lines, "buses shown as Due that didn't come")
+  expect row(output, "buses shown as Due that didn't come")
     == sides.map(side => Set.of(side.promises).size)
-  expect row(lines, "time that they were shown so") == sides.map(side => 15 * side.promises.size)
-  expect row(lines, "buses that left while not on the board")
+  expect row(output, "time that they were shown so") == sides.map(side => 15 * side.promises.size)
+  expect row(output, "buses that left while not on the board")
     == sides.map(side => left.size - side.announced.size)
   unjudged = sides.map(side => Int(side.unjudged.size))
   if seed == 75 {
-    expect row(lines, "buses shown as Due, outcome unknown") == unjudged
+    expect row(output, "buses shown as Due, outcome unknown") == unjudged
   } else {
-    expect unjudged == [0, 0] and not Stdout.out.contains("outcome unknown")
+    expect unjudged == [0, 0] and not output.contains("outcome unknown")
   }
 
-  expect row(lines, "all causes")[1] == 15 * differing
+  expect (try row(output, "all causes"))[1] == 15 * differing
 
   // Each difference has the right length and outcome, and is counted in the row for its cause.
   var printed = List<(Text, Int)>()
-  for at, heading in lines {
-    if not heading.contains(", for ") { continue }
+  for listed in runner.differences(output) {
+    Listed { heading, account } = listed
     seconds = figure(between(heading, ", for ", "\n"))
     expect seconds
       == seconds_of_day(between(heading, " to ", ",")) - seconds_of_day(between(heading, ", ", " "))
 
-    account = lines[at + 1]
     bus = town.duties.find_where(duty => duty.bus == between(account, "Bus ", ","))
       else panic("there's no such bus")
     scheduled = seconds_of_day(between(account, "scheduled for ", ","))
@@ -183,6 +163,6 @@ test "the printed figures agree with a second count of the day" {
     lengths = printed.filter(one => one.0.contains(wording)).map(one => one.1)
     var expected: List<Int> = [lengths.size, lengths.sum()]
     if lengths.max() is some(longest) { expected.push(longest) }
-    expect row(lines, title) == expected
+    expect row(output, title) == expected
   }
 }
