@@ -2,9 +2,9 @@
 import ./board { Departure }
 import ./day { Day, Delivery }
 import ./differences { Dispute, redraw }
+import ./helpers { MorningCall, turn_at }
 import ./made_up_day
 import ./old_desk { Desk }
-import ./reports { Turn }
 import ./shadow { Shadow }
 import ./timetable { Call, hour, minute }
 
@@ -114,26 +114,25 @@ test "all day, each cause is true of what the bus really did" {
   expect causes == Set.of(Cause.all.filter(cause => cause is not :overdue | :fast_clock))
 }
 
-// Two buses on their first three trips, which say things that no made-up bus would.
 type Tick = Int where 0 <= it <= 8
 type Lag = Int where -2 <= it <= 8  // It's negative if the bus's clock is a little fast.
-type Position = Int where 0 <= it <= 14
 type HalfMinutesLate = Int where -10 <= it <= 60
 type TurningCall = Int where 0 <= it <= 9
 type Start = Int where 0 <= it <= 70
 
-data Said {
+// A report from bus 101 or 102 that fits its duty, but says things that no made-up bus would.
+data OddReport {
   is_second_bus: Bool,
   sent: Tick,
   lag: Lag,
-  next: Position,
+  next: MorningCall,
   late: HalfMinutesLate,
-  skip: Position?,
+  skip: MorningCall?,
   turn: TurningCall?,
 }
 
-fn Said.delivery(self, opens: Time) -> Delivery {
-  turn = @turn.map(last => Turn { last, resume: last / 5 * 10 + 9 - last })
+fn OddReport.delivery(self, opens: Time) -> Delivery {
+  turn = @turn.map(last => turn_at(last, calls_per_trip: 5))
   report = Report {
     bus: if @is_second_bus { 1 } else { 0 },
     sent: opens + @sent * 30,
@@ -146,7 +145,7 @@ fn Said.delivery(self, opens: Time) -> Delivery {
   Delivery { arrives: report.sent + @lag * 30, report }
 }
 
-test "whatever the buses say, each difference has a cause" (said: List<Said>, start: Start) {
+test "whatever the buses say, each difference has a cause" (said: List<OddReport>, start: Start) {
   set_time_limit(120s)
   opens: Time = 6 * hour + start * minute
   deliveries = said.map(one => one.delivery(opens)).sorted_by(delivery => delivery.arrives)

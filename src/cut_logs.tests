@@ -1,10 +1,11 @@
 // Checks what's printed for a part of a made-up day's log against what really happened that day.
 import ./command/runner
 import ./day { Day }
+import ./helpers { MinuteOfService }
 import ./log_writer
 import ./made_up_day
 import ./old_desk { Desk }
-import ./timetable { Timetable, hour, minute }
+import ./timetable { Timetable, minute }
 
 // Each difference's sentences, and each board's count of Due buses that didn't come. A log with no
 // pickups has no such count.
@@ -18,7 +19,6 @@ fn verdicts(town: Timetable, day: Day) -> Verdicts {
   }
 }
 
-type MinuteOfService = Int where 0 <= it <= 17 * 60
 type Minutes = Int where 1 <= it <= 30
 
 test "a log that stops or starts partway never says that a bus didn't come when it did" (
@@ -29,7 +29,7 @@ test "a log that stops or starts partway never says that a bus didn't come when 
   set_time_limit(120s)
   town = Desk.open().timetable()
   real = made_up_day.make(town, seed)
-  opens = 6 * hour + start * minute
+  opens = start * minute
   closes = opens + length * minute
   deliveries = real.deliveries.filter(one => opens <= one.arrives <= closes)
 

@@ -3,6 +3,7 @@ import ./board { Departure }
 import ./command/runner
 import ./desk_log
 import ./fleet { Fleet }
+import ./helpers { AnyBus, MinuteOfService, MorningCall, turn_at }
 import ./log_writer { to_second }
 import ./old_desk { Desk }
 import ./shadow { Shadow }
@@ -14,43 +15,42 @@ const hours = "hours 06:20 06:24\n"
 
 type Second = Int where 0 <= it < 240
 type Tick = Int where -6 <= it <= 24
-type Age = Int where -9 <= it <= 15      // It's negative if the bus's clock is fast.
-type Position = Int where 0 <= it <= 14  // A call on the first three trips, which have five each.
+type Age = Int where -9 <= it <= 15  // It's negative if the bus's clock is fast.
 type Late = Int where -172800 <= it <= 172800
 type Stop = Int where 0 <= it <= 4
 
-// A report from bus 101 or 102. If `next` is none, the bus is done.
-data Said {
+// A `report` line from bus 101 or 102. If `next` is none, the bus is done.
+data DirtyLine {
   is_second_bus: Bool,
   tick: Tick,
   age: Age,
-  next: Position?,
+  next: MorningCall?,
   delay: Late,
-  skips: List<Position>,
-  turn: Position?,
+  skips: List<MorningCall>,
+  turn: MorningCall?,
 }
 
-fn Said.bus(self) -> Size {
+fn DirtyLine.bus(self) -> Size {
   if @is_second_bus { 1 } else { 0 }
 }
 
-fn Said.arrives(self) -> Int { opens + @tick * 10 }
-fn Said.sent(self) -> Int { @arrives() - @age * 10 }
-fn Said.place(self) -> Int { @next else 160 }
-fn Said.is_plain(self) -> Bool { @skips.is_empty() and @turn is none }
+fn DirtyLine.arrives(self) -> Int { opens + @tick * 10 }
+fn DirtyLine.sent(self) -> Int { @arrives() - @age * 10 }
+fn DirtyLine.place(self) -> Int { @next else 160 }
+fn DirtyLine.is_plain(self) -> Bool { @skips.is_empty() and @turn is none }
 
-fn Said.cuts_out(self, call: Int) -> Bool {
-  @turn is some(last) and last < call < last / 5 * 10 + 9 - last
+fn DirtyLine.cuts_out(self, call: Int) -> Bool {
+  @turn is some(last) and last < call < turn_at(last, calls_per_trip: 5).resume
 }
 
 // Bus 102's first call is as the boards open.
-fn Said.is_done_too_soon(self) -> Bool { @next is none and @is_second_bus and @tick < 0 }
+fn DirtyLine.is_done_too_soon(self) -> Bool { @next is none and @is_second_bus and @tick < 0 }
 
 fn call_name(time: Int) -> Text {
   "{(time / hour).zero_pad(2)}:{(time / minute % 60).zero_pad(2)}"
 }
 
-fn Said.line(self, town: Timetable) -> Text {
+fn DirtyLine.line(self, town: Timetable) -> Text {
   duty = town.duties[@bus()]
   names = duty.calls[..15].map(call => call_name(call.time))
   next = @next.map(call => copy names[call]) else "done"
@@ -60,11 +60,11 @@ fn Said.line(self, town: Timetable) -> Text {
     + "\n"
 }
 
-fn log_of(town: Timetable, said: [Said]) -> Text {
+fn log_of(town: Timetable, said: [DirtyLine]) -> Text {
   hours + said.map(one => one.line(town)).join("")
 }
 
-test "no log makes the new board break a rule" (said: List<Said>) {
+test "no log makes the new board break a rule" (said: List<DirtyLine>) {
   set_time_limit(120s)
   var shadow = Shadow.new()
   found = desk_log.read(shadow.town, log_of(shadow.town, said))
@@ -90,14 +90,14 @@ test "no log makes the new board break a rule" (said: List<Said>) {
 }
 
 // Every stop's new board, at every redraw.
-fn new_boards(said: [Said]) -> List<List<Departure>> {
+fn new_boards(said: [DirtyLine]) -> List<List<Departure>> {
   var shadow = Shadow.new(), drawn = List<List<Departure>>()
   day = desk_log.read(shadow.town, log_of(shadow.town, said)).day
   shadow.play(day, (_, boards) => drawn.extend(boards.by_new))
   drawn
 }
 
-test "a report that's dated over a minute ahead never changes a new board" (said: List<Said>) {
+test "a report that's dated over a minute ahead never changes a new board" (said: List<DirtyLine>) {
   set_time_limit(120s)
   expect new_boards(said) == new_boards(said.filter(one => one.sent() <= one.arrives() + 60))
 }
@@ -110,7 +110,7 @@ fn is_heading_for(line: Str, time: Str) -> Bool {
 }
 
 test "what --at shows agrees with the listed differences" (
-  said: List<Said>,
+  said: List<DirtyLine>,
   stop: Stop,
   second: Second,
 ) {
@@ -140,10 +140,8 @@ test "what --at shows agrees with the listed differences" (
   }
 }
 
-type AnyBus = Int where 0 <= it <= 7
 type AnyTime = Int where 0 <= it < 48 * hour
 type SecondsBefore = Int where 1 <= it <= 6 * hour
-type MinuteOfService = Int where 6 * 60 <= it <= 22 * 60
 
 test "a bus that's only heard to be done before its day starts keeps to the timetable" (
   bus: AnyBus,

@@ -2,42 +2,43 @@
 import ./board { Departure }
 import ./day { Delivery }
 import ./fleet { Fleet }
-import ./helpers { village }
-import ./reports { Report, Turn }
+import ./helpers { turn_at, village }
+import ./reports { Report }
 import ./timetable { Call }
 
 // These ranges are small, so that reports often tie or overtake each other.
 type HalfMinutes = Int where 0 <= it <= 160
 type Age = Int where -3 <= it <= 6  // It's negative if the report is dated ahead of the redraw.
 type Wait = Int where 0 <= it <= 5
-type Position = Int where 0 <= it <= 12
+type NextCall = Int where 0 <= it <= 12
 type MinutesLate = Int where -10 <= it <= 40
 type AnyCall = Int where 0 <= it <= 11
 type EarlyCall = Int where 0 <= it <= 7
 type WhichBus = Int where 0 <= it <= 1
 
-data Said {
+// A report from one of the village's shuttles, timed in half minutes before the redraw.
+data VillageReport {
   bus: WhichBus,
   age: Age,
   arrived_ago: Wait,
-  next: Position,
+  next: NextCall,
   late: MinutesLate,
   skips: List<AnyCall>,
   turn: EarlyCall?,
 }
 
-fn Said.report(self, now: Int) -> Report {
+fn VillageReport.report(self, now: Int) -> Report {
   Report {
     bus: @bus,
     sent: max(0, now - @age * 30),
     next: @next,
     delay: @late * 60,
     skips: @skips.map(call => Size(call)),
-    turn: @turn.map(last => Turn { last, resume: last / 4 * 8 + 7 - last }),
+    turn: @turn.map(last => turn_at(last, calls_per_trip: 4)),
   }
 }
 
-fn Said.delivery(self, now: Int) -> Delivery {
+fn VillageReport.delivery(self, now: Int) -> Delivery {
   Delivery { arrives: max(0, now - @arrived_ago * 30), report: @report(now) }
 }
 
@@ -104,7 +105,7 @@ fn model_departure(calls: [Call], heard: [Delivery], bus: Int, call: Int, now: I
   if shown.time < now { none } else { shown }
 }
 
-test "the boards agree with a slow model" (said: List<Said>, half_minutes: HalfMinutes) {
+test "the boards agree with a slow model" (said: List<VillageReport>, half_minutes: HalfMinutes) {
   now = half_minutes * 30
   town = village()
   var fleet = Fleet.new(town), possible = List<Delivery>()

@@ -1,3 +1,4 @@
+import ./helpers { AnyBus }
 import ./old_desk { Desk }
 
 test length {
@@ -18,7 +19,6 @@ test "a shorter board leaves a gap" {
   expect side_by_side(["a", "b"], [], 36) == "  a\n  b\n"
 }
 
-type AnyBus = Int where 0 <= it <= 7
 type AnyStop = Int where 0 <= it <= 10
 type Digits = Int where 0 <= it <= 4  // A delay of two days makes a countdown of four digits.
 

@@ -1,4 +1,5 @@
 import ./cause { Cause }
+import ./helpers { AnyBus }
 import ./made_up_day
 import ./reports { Report, Turn }
 import ./timetable { hour, minute }
@@ -218,7 +219,6 @@ test "all day, the new boards keep their rules against what really happened" {
   })
 }
 
-type AnyBus = Int where 0 <= it <= 7
 type EarlyTrip = Int where 0 <= it <= 30        // Any but the last.
 type SecondsLate = Int where -300 <= it <= 240  // The shortest layover absorbs all of these.
 type SecondsFast = Int where 0 <= it <= 60
