@@ -1,26 +1,22 @@
 // Tries what must hold of any log, on generated ones that say things no made-up bus would.
 import ./board { Departure }
-import ./command/runner
 import ./desk_log
 import ./fleet { Fleet }
 import ./helpers { AnyBus, MinuteOfService, MorningCall, turn_at }
 import ./log_writer { to_second }
-import ./old_desk { Desk }
 import ./shadow { Shadow }
 import ./timetable { Timetable, hour, minute }
 
 // The boards are open for four minutes, and reports come from a minute before that.
-const opens = 6 * hour + 20 * minute
+pub const opens = 6 * hour + 20 * minute
 const hours = "hours 06:20 06:24\n"
 
-type Second = Int where 0 <= it < 240
 type Tick = Int where -6 <= it <= 24
 type Age = Int where -9 <= it <= 15  // It's negative if the bus's clock is fast.
 type Late = Int where -172800 <= it <= 172800
-type Stop = Int where 0 <= it <= 4
 
 // A `report` line from bus 101 or 102. If `next` is none, the bus is done.
-data DirtyLine {
+pub data DirtyLine {
   is_second_bus: Bool,
   tick: Tick,
   age: Age,
@@ -60,7 +56,7 @@ fn DirtyLine.line(self, town: Timetable) -> Text {
     + "\n"
 }
 
-fn log_of(town: Timetable, said: [DirtyLine]) -> Text {
+pub fn log_of(town: Timetable, said: [DirtyLine]) -> Text {
   hours + said.map(one => one.line(town)).join("")
 }
 
@@ -100,44 +96,6 @@ fn new_boards(said: [DirtyLine]) -> List<List<Departure>> {
 test "a report that's dated over a minute ahead never changes a new board" (said: List<DirtyLine>) {
   set_time_limit(120s)
   expect new_boards(said) == new_boards(said.filter(one => one.sent() <= one.arrives() + 60))
-}
-
-// Whether this is the first line of a difference that was going on at this time.
-fn is_heading_for(line: Str, time: Str) -> Bool {
-  [_, span, _] = line.split_text(", ").list() else return false
-  (from, some(until)) = span.cut_text(" to ") else return false
-  from <= time < until
-}
-
-test "what --at shows agrees with the listed differences" (
-  said: List<DirtyLine>,
-  stop: Stop,
-  second: Second,
-) {
-  set_time_limit(120s)
-  town = Desk.open().timetable()
-  log = log_of(town, said)
-  time = to_second(opens + second)
-  whole = runner.replay(log, ["--stop", town.stops[stop]])
-  moment = runner.replay(log, ["--stop", town.stops[stop], "--at", time])
-  expect whole.exit_code == 0 and moment.exit_code == 0
-  shown = moment.output.lines()
-
-  // Each row has the old board's line and then the new one's, and each of those may have a mark.
-  top = shown.find_where(
-    line => line.contains("Old board at {to_second(opens + second / 15 * 15)}")
-  ) else panic("the boards are from another redraw")
-  rows = shown[top + 1..].map(row => row.pad_end(80))
-  is_marked = rows.any(row => row.has('*'))
-  new_at = shown[top].find_bytes("New board") else panic("the new board has a heading")
-  is_alike = rows.all(row => row[4..new_at - 2].trim() == row[new_at..].trim())
-
-  listed = runner.differences(whole.output)
-  if listed.first_where(one => is_heading_for(one.heading, time)) is some(found) {
-    expect shown[..top] == [found.heading, found.account] and is_marked and not is_alike
-  } else {
-    expect shown[..top] == ["{town.stops[stop]}, no difference"] and is_alike and not is_marked
-  }
 }
 
 type AnyTime = Int where 0 <= it < 48 * hour

@@ -41,42 +41,10 @@ test "the totals follow, and cover every stop" {
     """
 }
 
-test "an unknown stop is refused, with the names of the real ones" {
-  expect runner.run(["--stop", "Moon"]).is_refused("--stop has to be one of Harbor, Fish Market")
-}
-
-test "a bad number is refused" {
-  (option, number) = each(("--longest", "-1"), ("--seed", "x"))
-  expect runner.run([option, number]).is_refused(option)
-}
-
 test "--print-log prints the made-up day, and nothing else" {
   output = runner.run(["--print-log", "--seed", "2"]).printout()
   shadow = Shadow.new()
   town = shadow.town
   expect output == log_writer.write(town, made_up_day.make(town, 2))
   expect output.starts_with("hours 05:55 ")
-}
-
-test "--print-log takes no option but --seed" {
-  option = each("--stop=Harbor", "--longest=1", "--log=day.log", "--at=08:00:00")
-  expect runner.run(["--print-log", option]).is_refused("--print-log takes no option but --seed")
-}
-
-test "--at prints that redraw's boards, under the whole difference that was going on" {
-  expect runner.run(["--stop", "Fish Market", "--at", "08:08:20"]).printout() == """
-    Fish Market, 07:42:15 to 08:12:15, for 30m 00s
-      Bus 101, scheduled for 08:06, was still late from an earlier trip. It really left at 08:30.
-        Old board at 08:08:15               New board
-      * 1  Hospital        Due live         1  Harbor        5 min live
-        1  Harbor        5 min live       * 1  Hospital     11 min live
-        1  Hospital     18 min live         1  Hospital     19 min live
-
-    """
-}
-
-test "--at needs --stop, and can't be used with --longest" {
-  expect runner.run(["--at", "08:00:00"]).is_refused("--at needs --stop")
-  expect runner.run(["--at", "08:00:00", "--stop", "Harbor", "--longest", "1"])
-    .is_refused("--at can't be used with --longest")
 }

@@ -1,5 +1,5 @@
 // Runs the command on logs.
-import ./command/runner { Run, replay, run }
+import ./command/runner { replay, run }
 
 test "a log with pickups is judged against them" {
   log = """
@@ -177,79 +177,10 @@ test "the row for unknown outcomes is printed if just one board has any" {
     .ends_with("buses shown as Due, outcome unknown             0          1\n")
 }
 
-test "a log that can't be used prints nothing, and names only its first bad line" {
-  (log, why) = each(
-    (
-      "hours 08:00 08:05\n# The next line has no delay.\nreport 08:02:00 101 08:01:57 08:06\n",
-      "line 3: expected report ARRIVED BUS SENT NEXT DELAY",
-    ),
-    (
-      "hours 08:00 08:05\nleft 08:00:00 999 08:00\nhours 08:00 08:05\noops",
-      "line 3: the hours were already given",
-    ),
-    ("left 08:00:00 999 08:00", "the log doesn't give its hours"),
-  )
-
-  expect replay(log) == Run { exit_code: 2, output: "", errors: ["shadow: {why}"] }
-}
-
-test "a file that can't be read is refused" {
-  expect run(["--log", "gone.log"])
-    == Run { exit_code: 2, output: "", errors: [`shadow: "gone.log": no such file or folder`] }
-}
-
-test "--log can't be used with --seed, even the usual one" {
-  expect replay("hours 08:00 08:01", ["--seed", "1"]).is_refused("--log can't be used with --seed")
-}
-
 test "replaying a made-up day's log prints what that day prints" {
   set_time_limit(120s)
   log = run(["--seed", "3", "--print-log"]).printout()
   expect replay(log).printout() == run(["--seed", "3"]).printout()
-}
-
-test "--at says so if the boards didn't differ at the last redraw" {
-  log = """
-    hours 08:00 08:05
-    report 08:02:00 101 08:01:57 08:06 120
-    report 08:02:10 101 08:02:05 08:06 180
-
-    """
-
-  expect replay(log, ["--stop", "fish market", "--at", "08:02:14"]).printout() == """
-    Fish Market, no difference
-        Old board at 08:02:00               New board
-        1  Hospital      6 min live         1  Hospital      6 min live
-        1  Harbor        08:08 scheduled    1  Harbor        08:08 scheduled
-        1  Hospital      08:26 scheduled    1  Hospital      08:26 scheduled
-
-    """
-}
-
-test "--at takes any time from the day's start until just before its end" {
-  (time, redraw) =
-    each(("23:59:00", "23:59:00"), ("24:00:15", "00:00:15"), ("24:00:59", "00:00:45"))
-  expect replay("hours 23:59 24:01", ["--stop", "Harbor", "--at", time]).printout() == """
-    Harbor, no difference
-        Old board at {redraw}               New board
-        No more departures                  No more departures
-
-    """
-}
-
-test "--at refuses any other time" {
-  time = each("23:58:59", "24:01:00", "00:00:15", "48:00:00", "24:00", "noon", "")
-  expect replay("hours 23:59 24:01", ["--stop", "Harbor", "--at", time])
-    .is_refused("--at has to be a time from 23:59:00, and before 24:01:00")
-}
-
-test "nothing follows --at's boards, though a line that's set aside is still named" {
-  options: List<Text> = ["--stop", "Harbor", "--at", "08:00:00"]
-  expect replay("hours 08:00 08:01\nleft 08:00:00 999 08:00", options) == Run {
-    exit_code: 0,
-    output: replay("hours 08:00 08:01", options).printout(),
-    errors: ["shadow: line 2 is set aside: the timetable has no such bus"],
-  }
 }
 
 test "a bus may or may not have picked up after its last pickup in the log" {
