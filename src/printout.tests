@@ -1,3 +1,4 @@
+import ./command/runner { replay }
 import ./helpers { AnyBus }
 import ./old_desk { Desk }
 
@@ -64,4 +65,20 @@ test "whatever two boards show, their columns line up" (by_old: Lines, by_new: L
   expect_in_columns(town, by_old, rows[1..].map(row => copy row[2..new_at]))
   expect_in_columns(town, by_new, rows[1..].map(row => copy row[new_at..]))
   if by_new.is_empty() { expect rows[1][new_at..].starts_with("  No more departures") }
+}
+
+test "a countdown of over 100 minutes widens its board" {
+  log = """
+    hours 22:00 22:01
+    report 22:00:00 701 22:00:00 21:42 7200
+
+    """
+
+  expect replay(log, ["--stop", "Stadium", "--at", "22:00:00"]).printout() == """
+    Stadium, no difference
+        Old board at 22:00:00                New board
+        7  Orchard Park   22:12 scheduled    7  Orchard Park   22:12 scheduled
+        7  Orchard Park 102 min live         7  Orchard Park 102 min live
+
+    """
 }

@@ -1,11 +1,11 @@
 // Checks what's printed for a part of a made-up day's log against what really happened that day.
-import ./command/runner
-import ./day { Day }
-import ./helpers { MinuteOfService }
-import ./log_writer
-import ./made_up_day
-import ./old_desk { Desk }
-import ./timetable { Timetable, minute }
+import ./runner
+import ../day { Day }
+import ../helpers { MinuteOfService }
+import ../log_writer
+import ../made_up_day
+import ../old_desk { Desk }
+import ../timetable { Timetable, minute }
 
 // Each difference's sentences, and each board's count of Due buses that didn't come. A log with no
 // pickups has no such count.
