@@ -45,6 +45,27 @@ test "--at takes any time from the day's start until just before its end" {
     """
 }
 
+test "--at counts the hours on past midnight, and its printout doesn't" {
+  log = """
+    hours 23:59 24:02
+    report 23:57:00 702 23:57:00 22:12 6900
+
+    """
+
+  expect replay(log, ["--stop", "Stadium", "--at", "24:00:20"]).printout() == """
+    Stadium, 23:59:15 to 00:02:00, for 2m 45s
+      Bus 702, scheduled for 22:12, had gone silent.
+        Old board at 00:00:15               New board
+      * 7  Orchard Park  7 min live         No more departures
+
+    """
+}
+
+test "--at refuses the moment at which the day ends" {
+  expect replay("hours 08:00 08:05\n", ["--stop", "Harbor", "--at", "08:05:00"])
+    .is_refused("--at has to be a time from 08:00:00, and before 08:05:00")
+}
+
 test "--at refuses any other time" {
   time = each("23:58:59", "24:01:00", "00:00:15", "48:00:00", "24:00", "noon", "")
   expect replay("hours 23:59 24:01", ["--stop", "Harbor", "--at", time])

@@ -111,3 +111,20 @@ test "last night's done is set aside, and leaves its bus on the boards" {
     "shadow: line 3 is set aside: the bus can't be done before its first call",
   ]
 }
+
+test "any other report from last night is taken as today's" {
+  log = """
+    hours 06:00 06:10
+    report 00:10:00 101 00:10:00 21:54 0
+
+    """
+
+  expect replay(log, ["--stop", "Harbor", "--at", "06:00:00"]).printout() == """
+    Harbor, no difference
+        Old board at 06:00:00               New board
+        1  Hospital      06:20 scheduled    1  Hospital      06:20 scheduled
+        1  Hospital      06:40 scheduled    1  Hospital      06:40 scheduled
+        1  Hospital      07:20 scheduled    1  Hospital      07:20 scheduled
+
+    """
+}

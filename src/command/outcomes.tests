@@ -68,6 +68,47 @@ test "a stuck bus stays Due on both boards" {
     """
 }
 
+test "a late bus that goes silent leaves while it's not on the new board" {
+  log = """
+    hours 08:07 08:17
+    # Bus 101 is ten minutes late, and isn't heard from again.
+    report 08:05:00 101 08:05:00 08:06 600
+    left 08:16:00 101 08:06
+    left 08:06:00 101 08:06
+
+    """
+
+  played = replay(log, ["--stop", "Fish Market"])
+  expect played.exit_code == 0
+  expect played.output == """
+    Fish Market, 08:07:15 to 08:17:00, for 9m 45s
+      Bus 101, scheduled for 08:06, had gone silent. It really left at 08:16.
+        Old board at 08:07:15               New board
+        1  Harbor        08:08 scheduled    1  Harbor        08:08 scheduled
+      * 1  Hospital      9 min live         1  Hospital      08:26 scheduled
+        1  Hospital      08:26 scheduled    1  Harbor        08:28 scheduled
+
+    Cause, at all stops  Differences   In all  Longest
+    silent bus                     5  48m 45s   9m 45s
+    skipped stop                   0       0s        -
+    early turnaround               0       0s        -
+    carried delay                  2      30s      15s
+    early start                    0       0s        -
+    older report                   0       0s        -
+    all causes                     7  49m 15s   9m 45s
+
+    Against what really happened            Old board  New board
+    buses shown as Due that didn't come             0          0
+    time that they were shown so                   0s         0s
+    buses that left while not on the board          0          1
+
+    Lines set aside: 1
+
+    """
+
+  expect played.errors == ["shadow: line 5 is set aside: that pickup was already given"]
+}
+
 test "a pickup counts as missed only if it's after the start, and no later than the end" {
   (time, missed) = each(("08:00:00", 0), ("08:00:01", 1), ("08:01:00", 1), ("08:01:01", 0))
   expect replay("hours 08:00 08:01\nleft {time} 101 07:06")

@@ -81,3 +81,49 @@ test "a bus that's waiting where it turns back joins its next trip on time" {
 
     """
 }
+
+test "a bus that has turned round early isn't shown leaving before its time" {
+  log = """
+    hours 08:26 08:28
+    # Bus 101 has turned round at Hospital, and says that it's three minutes early.
+    report 08:26:00 101 08:26:00 08:30 -180
+
+    """
+
+  expect replay(log, ["--stop", "Station"]).printout() == """
+    Station, 08:26:00 to 08:28:00, for 2m 00s
+      Bus 101, scheduled for 08:37, was early, and had to wait to start.
+        Old board at 08:26:00               New board
+        7  Stadium       08:27 scheduled    7  Stadium       08:27 scheduled
+      * 1  Harbor        8 min live       * 1  Harbor       11 min live
+        1  Hospital      08:37 scheduled    1  Hospital      08:37 scheduled
+
+    Cause, at all stops  Differences  In all  Longest
+    silent bus                     0      0s        -
+    skipped stop                   0      0s        -
+    early turnaround               0      0s        -
+    carried delay                  0      0s        -
+    early start                    3  6m 00s   2m 00s
+    older report                   0      0s        -
+    all causes                     3  6m 00s   2m 00s
+
+    """
+}
+
+test "a waiting bus that turns back at a trip's first call may be shown late" {
+  log = """
+    hours 08:58 09:02
+    report 08:59:00 101 08:59:00 08:00 0 turn 08:00
+
+    """
+
+  expect replay(log, ["--stop", "Harbor", "--at", "08:59:00"]).printout() == """
+    Harbor, 08:59:00 to 09:02:00, for 3m 00s
+      Bus 101, scheduled for 08:00, was turning back early.
+        Old board at 08:59:00               New board
+      * 1  Hospital        Due live         1  Hospital      2 min live
+        1  Hospital      1 min live         1  Hospital      09:20 scheduled
+        1  Hospital      09:20 scheduled    1  Hospital      09:40 scheduled
+
+    """
+}
