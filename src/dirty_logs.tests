@@ -3,8 +3,8 @@ import ./board { Departure }
 import ./desk_log
 import ./fleet { Fleet }
 import ./helpers { AnyBus, MinuteOfService, MorningCall, turn_at }
-import ./log_writer { to_second }
 import ./shadow { Shadow }
+import ./time_text { format_hh_mm, format_hh_mm_ss }
 import ./timetable { Timetable, hour, minute }
 
 // The boards are open for four minutes, and reports come from a minute before that.
@@ -42,15 +42,12 @@ fn DirtyLine.cuts_out(self, call: Int) -> Bool {
 // Bus 102's first call is as the boards open.
 fn DirtyLine.is_done_too_soon(self) -> Bool { @next is none and @is_second_bus and @tick < 0 }
 
-fn call_name(time: Int) -> Text {
-  "{(time / hour).zero_pad(2)}:{(time / minute % 60).zero_pad(2)}"
-}
-
 fn DirtyLine.line(self, town: Timetable) -> Text {
   duty = town.duties[@bus()]
-  names = duty.calls[..15].map(call => call_name(call.time))
+  names = duty.calls[..15].map(call => format_hh_mm(call.time))
   next = @next.map(call => copy names[call]) else "done"
-  "report {to_second(@arrives())} {duty.bus} {to_second(@sent())} {next} {@delay}"
+  (arrived, sent) = (format_hh_mm_ss(@arrives()), format_hh_mm_ss(@sent()))
+  "report {arrived} {duty.bus} {sent} {next} {@delay}"
     + @skips.map(call => " skip {names[call]}").join("")
     + (@turn.map(call => " turn {names[call]}") else "")
     + "\n"
@@ -111,8 +108,9 @@ test "a bus that's only heard to be done before its day starts keeps to the time
   var shadow = Shadow.new()
   duty = copy shadow.town.duties[bus]
   timetabled = Fleet.new(shadow.town)
-  log = "hours {call_name(from * minute)} {call_name((from + 1) * minute)}\n"
-    + "report {to_second(duty.calls[0].time - before)} {duty.bus} {to_second(sent)} done 0"
+  arrived = format_hh_mm_ss(duty.calls[0].time - before)
+  log = "hours {format_hh_mm(from * minute)} {format_hh_mm((from + 1) * minute)}\n"
+    + "report {arrived} {duty.bus} {format_hh_mm_ss(sent)} done 0"
 
   shadow.play(desk_log.read(shadow.town, log).day, (now, boards) => {
     expect boards.by_new == timetabled.boards(now) and boards.by_old == boards.by_new

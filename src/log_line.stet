@@ -1,6 +1,7 @@
 // Reads one line of the desk's log. Whether the timetable has what it names is for desk_log to say.
 import ./reports { Delay }
-import ./timetable { Time, hour, minute }
+import ./time_text { parse_hh_mm, parse_hh_mm_ss }
+import ./timetable { Time }
 
 // Here a bus is still known by its name, and a call by its scheduled time.
 pub data ReportLine {
@@ -30,29 +31,8 @@ pub table Mistake | message: LogLine {
   second_hours    | "the hours were already given"
 }
 
-fn two_digits(field: [u8], below: Int) -> Int? {
-  claim if result is some(number) { 0 <= number < below }
-
-  number = try field.parse_digits(10)
-  if field.size == 2 and number < below { number } else { none }
-}
-
-// Reads HH:MM.
-fn minute_of(field: [u8]) -> Time? {
-  claim if result is some(time) { time % 60 == 0 and time < 48 * 3600 }
-
-  (hours, minutes) = field.cut(':')
-  (try two_digits(hours, below: 48)) * hour + (try two_digits(try minutes, below: 60)) * minute
-}
-
-// Reads HH:MM:SS.
-pub fn second_of(field: [u8]) -> Time? {
-  (rest, seconds) = field.cut_last(':')
-  (try minute_of(rest)) + (try two_digits(try seconds, below: 60))
-}
-
-fn read_minute(field: [u8]) -> Time { minute_of(field) else fail Mistake.bad_minute }
-fn read_second(field: [u8]) -> Time { second_of(field) else fail Mistake.bad_second }
+fn read_minute(field: [u8]) -> Time { parse_hh_mm(field) else fail Mistake.bad_minute }
+fn read_second(field: [u8]) -> Time { parse_hh_mm_ss(field) else fail Mistake.bad_second }
 
 fn read_delay(field: [u8]) -> Delay {
   if field.starts_with("+") { fail Mistake.bad_delay }

@@ -1,4 +1,4 @@
-import ./log_writer
+import ./timetable { hour, minute }
 
 const eight = 8 * hour
 
@@ -64,8 +64,4 @@ test mistake {
   "report 08:00:04 101 08:00:00 08:06 0 miss 08:12" => :bad_ending
   "report 08:00:04 101 08:00:00 08:06 0 turn 08:17 skip 08:12" => :bad_ending
   "report 08:00:04 101 08:00:00 08:06 0 turn 08:17 turn 08:17" => :bad_ending
-}
-
-test "every time that a log can hold reads back as it was written" {
-  for time in 0..48 * hour { expect second_of(log_writer.to_second(time)) == time }
 }

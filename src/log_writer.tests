@@ -1,6 +1,7 @@
 import ./helpers { village }
 import ./old_desk { Desk }
 import ./reports { Report, Turn }
+import ./timetable { hour, minute }
 
 test "a day is written as its hours, its reports and its pickups" {
   turn = Turn { last: 2, resume: 5 }

@@ -9,13 +9,13 @@ import system
 import ./day { Day }
 import ./desk_log { DeskLog }
 import ./differences { Difference }
-import ./log_line
 import ./log_writer
 import ./made_up_day
 import ./outcomes
 import ./printout
 import ./score { Score }
 import ./shadow { Shadow }
+import ./time_text { format_hh_mm_ss, parse_hh_mm_ss }
 import ./timetable { Time, Timetable }
 
 // Plays a made-up day or a log through the old departure board and the new one, and prints each
@@ -69,12 +69,12 @@ fn find_stop(stops: [Text], name: Str) -> Size {
 }
 
 fn find_time(day: Day, text: Str) -> Time {
-  if log_line.second_of(text) is some(time) and day.opens <= time < day.closes { return time }
+  if parse_hh_mm_ss(text) is some(time) and day.opens <= time < day.closes { return time }
   fail cli.invalid(
     "shadow",
     system.unquoted_line(
-      "--at has to be a time from {log_writer.to_second(day.opens)}, "
-        + "and before {log_writer.to_second(day.closes)}"
+      "--at has to be a time from {format_hh_mm_ss(day.opens)}, "
+        + "and before {format_hh_mm_ss(day.closes)}"
     ),
   )
 }

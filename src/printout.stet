@@ -7,19 +7,12 @@ import ./differences { Difference, Dispute, History, Snapshot }
 import ./outcomes { Outcomes }
 import ./score { Score }
 import ./sign
+import ./time_text { format_hh_mm, format_hh_mm_ss, on_clock }
 import ./timetable { Time, Timetable, hour, minute }
 
 // These have room for "99 min", and a longer countdown widens both.
 const time_width = 6
 const board_width = 36
-
-// As in 07:42.
-fn clock(time: Int) -> Text {
-  "{(time / hour % 24).zero_pad(2)}:{(time / minute % 60).zero_pad(2)}"
-}
-
-// As in 07:42:15.
-fn exact_clock(time: Time) -> Text { "{clock(time)}:{(time % minute).zero_pad(2)}" }
 
 fn length(seconds: Int) -> Text {
   rest = "{(seconds % minute).zero_pad(2)}s"
@@ -39,22 +32,22 @@ table explanation(cause: Cause) -> Str {
   :fast_clock    => "had a report dated in the future"
 }
 
-fn time_text(when: sign.When) -> Text {
+fn when_text(when: sign.When) -> Text {
   match when {
     :due => "Due"
     :minutes_away(count) => "{count} min"
-    :scheduled(at) => clock(at * minute)
+    :scheduled(at) => format_hh_mm(on_clock(at * minute))
   }
 }
 
 // How much wider than usual a board's column of times has to be, to fit its longest countdown.
 fn widening(shown: [Departure], now: Time) -> Int {
-  longest = shown.map(departure => time_text(sign.when(departure, now)).size).max() else return 0
+  longest = shown.map(departure => when_text(sign.when(departure, now)).size).max() else return 0
   max(longest - time_width, 0)
 }
 
 fn sign_text(line: sign.Line, widened_by: Int) -> Text {
-  time = time_text(line.when).pad_start(time_width + widened_by)
+  time = when_text(line.when).pad_start(time_width + widened_by)
   label = if line.when is :scheduled(_) { "scheduled" } else { "live" }
   "{line.route.pad_end(2)} {line.destination.pad_end(12)} {time} {label}"
 }
@@ -81,7 +74,8 @@ fn side_by_side(left: [Text], right: [Text], left_width: Int) -> Text {
 
 fn both_boards(town: Timetable, seen: Snapshot, dispute: Dispute?) -> Text {
   width = board_width + widening(seen.old_board, seen.at)
-  side_by_side(["  Old board at {exact_clock(seen.at)}"], ["  New board"], width) + side_by_side(
+  drawn_at = format_hh_mm_ss(on_clock(seen.at))
+  side_by_side(["  Old board at {drawn_at}"], ["  New board"], width) + side_by_side(
     board_text(town, seen.old_board, seen.at, dispute),
     board_text(town, seen.new_board, seen.at, dispute),
     width,
@@ -93,16 +87,16 @@ fn heading(town: Timetable, known: Outcomes?, stop: Size, found: Difference) -> 
   dispute = found.dispute
   duty = town.duties[dispute.bus]
   outcome = match known.map(outcomes => outcomes[dispute.bus][dispute.call]) {
-    some(:left(time)) => " It really left at {clock(time)}."
+    some(:left(time)) => " It really left at {format_hh_mm(on_clock(time))}."
     some(:never_picked_up) => " It never picked up here."
     some(:unknown) => " It may or may not have picked up here."
     none => ""
   }
 
-  "{town.stops[stop]}, {exact_clock(found.from)} to {exact_clock(found.until)}, "
-    + "for {length(found.seconds())}\n"
-    + "  Bus {duty.bus}, scheduled for {clock(duty.calls[dispute.call].time)}, "
-    + "{explanation(dispute.cause)}.{outcome}\n"
+  (from, until) = (format_hh_mm_ss(on_clock(found.from)), format_hh_mm_ss(on_clock(found.until)))
+  scheduled = format_hh_mm(on_clock(duty.calls[dispute.call].time))
+  "{town.stops[stop]}, {from} to {until}, for {length(found.seconds())}\n"
+    + "  Bus {duty.bus}, scheduled for {scheduled}, {explanation(dispute.cause)}.{outcome}\n"
 }
 
 // A difference, with both boards at their furthest apart.

@@ -9,12 +9,6 @@ test length {
   3725 => "1h 02m 05s"
 }
 
-test exact_clock {
-  0     => "00:00:00"
-  27735 => "07:42:15"
-  86461 => "00:01:01"
-}
-
 test "a shorter board leaves a gap" {
   expect side_by_side(["a"], ["b", "c"], 36) == "  {"a".pad_end(36)}b\n  {" ".repeat(36)}c\n"
   expect side_by_side(["a", "b"], [], 36) == "  a\n  b\n"

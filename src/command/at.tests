@@ -1,7 +1,7 @@
 // --at, which prints what one stop showed at one time.
 import ../dirty_logs { DirtyLine, log_of, opens }
-import ../log_writer { to_second }
 import ../old_desk { Desk }
+import ../time_text { format_hh_mm_ss }
 import ./runner { Run, replay, run }
 
 test "--at prints that redraw's boards, under the whole difference that was going on" {
@@ -105,7 +105,7 @@ test "what --at shows agrees with the listed differences" (
   set_time_limit(120s)
   town = Desk.open().timetable()
   log = log_of(town, said)
-  time = to_second(opens + second)
+  time = format_hh_mm_ss(opens + second)
   whole = replay(log, ["--stop", town.stops[stop]])
   moment = replay(log, ["--stop", town.stops[stop], "--at", time])
   expect whole.exit_code == 0 and moment.exit_code == 0
@@ -113,7 +113,7 @@ test "what --at shows agrees with the listed differences" (
 
   // Each row has the old board's line and then the new one's, and each of those may have a mark.
   top = shown.find_where(
-    line => line.contains("Old board at {to_second(opens + second / 15 * 15)}")
+    line => line.contains("Old board at {format_hh_mm_ss(opens + second / 15 * 15)}")
   ) else panic("the boards are from another redraw")
   rows = shown[top + 1..].map(row => row.pad_end(80))
   is_marked = rows.any(row => row.has('*'))
