@@ -7,11 +7,11 @@ import cli
 import io
 import system
 import ./day { Day }
-import ./desk_log { DeskLog }
+import ./desk_log { DeskLog, SetAside }
 import ./differences { Difference }
 import ./log_writer
 import ./made_up_day
-import ./outcomes
+import ./outcomes { find_outcomes }
 import ./printout
 import ./score { Score }
 import ./shadow { Shadow }
@@ -45,9 +45,9 @@ Options is cli.Cli {
 }
 
 // The differences that were asked for, each with its stop.
-fn chosen(trial: Shadow, only_stop: Size?, longest: Count?) -> List<(Size, Difference)> {
+fn chosen(shadow: Shadow, only_stop: Size?, longest: Count?) -> List<(Size, Difference)> {
   var found = List<(Size, Difference)>()
-  for stop, history in trial.histories {
+  for stop, history in shadow.histories {
     if only_stop is some(wanted) and stop != wanted { continue }
     for difference in history.differences { found.push((stop, difference)) }
   }
@@ -94,62 +94,69 @@ fn read_log(town: Timetable, path: Path) -> DeskLog {
   }
 }
 
+// The day to play. Only a log can have lines that are set aside.
+fn find_day(town: Timetable, options: Options) -> (Day, List<SetAside>) {
+  file = options.log else return (made_up_day.make(town, options.seed else 1), [])
+  DeskLog { day, set_aside } = take read_log(town, file.path())
+  (day, set_aside)
+}
+
 // Prints the differences that were asked for, and then the totals.
-fn list_differences(edit trial: Shadow, source: DeskLog, only_stop: Size?, longest: Count?) {
-  day = source.day
-  known = outcomes.find(trial.town, day)
+fn list_differences(
+  edit shadow: Shadow,
+  day: Day,
+  lines_set_aside: Size,
+  only_stop: Size?,
+  longest: Count?,
+) {
+  outcomes = find_outcomes(shadow.town, day)
   var old_score = Score {}, new_score = Score {}
-  trial.play(day, (now, boards) => {
-    if known is some(happened) {
-      old_score.mark(boards.by_old, happened, now)
-      new_score.mark(boards.by_new, happened, now)
+  shadow.play(day, (now, boards) => {
+    if outcomes is some(all) {
+      old_score.mark(boards.by_old, all, now)
+      new_score.mark(boards.by_new, all, now)
     }
   })
 
   io.with_stdout(add => {
-    for (stop, difference) in chosen(trial, only_stop, longest) {
-      add(printout.difference(trial.town, known, stop, difference) + "\n")
+    for (stop, difference) in chosen(shadow, only_stop, longest) {
+      add(printout.difference(shadow.town, outcomes, stop, difference) + "\n")
     }
 
-    add(printout.causes(trial.histories))
-    if known is not none { add("\n" + printout.scores(day, old_score, new_score)) }
-    if not source.set_aside.is_empty() { add("\nLines set aside: {source.set_aside.size}\n") }
+    add(printout.causes(shadow.histories))
+    if outcomes is not none { add("\n" + printout.scores(day, old_score, new_score)) }
+    if lines_set_aside > 0 { add("\nLines set aside: {lines_set_aside}\n") }
   })
 }
 
 // Prints what one stop showed at one time.
-fn show_stop(edit trial: Shadow, day: Day, stop: Size, time: Time) {
-  seen = trial.play_for_snapshot(day, stop, time)
-  found = trial.histories[stop].at(seen.at)
-  known = outcomes.find(trial.town, day)
-  io.with_stdout(add => add(printout.snapshot(trial.town, known, stop, seen, found)))
+fn show_stop(edit shadow: Shadow, day: Day, stop: Size, time: Time) {
+  seen = shadow.play_for_snapshot(day, stop, time)
+  found = shadow.histories[stop].at(seen.at)
+  outcomes = find_outcomes(shadow.town, day)
+  io.with_stdout(add => add(printout.snapshot(shadow.town, outcomes, stop, seen, found)))
 }
 
 fn run(options: Options) {
-  var trial = Shadow.new()
+  var shadow = Shadow.new()
   only_stop: Size? = if options.stop is some(name) {
-    find_stop(trial.town.stops, name)
+    find_stop(shadow.town.stops, name)
   } else {
     none
   }
 
-  source = if options.log is some(file) {
-    read_log(trial.town, file.path())
-  } else {
-    DeskLog { day: made_up_day.make(trial.town, options.seed else 1) }
-  }
-
-  at: Time? = if options.at is some(text) { find_time(source.day, text) } else { none }
-  for aside in source.set_aside {
+  (day, set_aside) = find_day(shadow.town, options)
+  at: Time? = if options.at is some(text) { find_time(day, text) } else { none }
+  for aside in set_aside {
     Log.line("shadow: line {aside.line} is set aside: {aside.misfit.message}")
   }
 
   if options.print_log {
-    io.with_stdout(add => add(log_writer.write(trial.town, source.day)))
+    io.with_stdout(add => add(log_writer.write(shadow.town, day)))
   } else if at is some(time) {
-    show_stop(edit trial, source.day, only_stop else panic("--at needs --stop"), time)
+    show_stop(edit shadow, day, only_stop else panic("--at needs --stop"), time)
   } else {
-    list_differences(edit trial, source, only_stop, options.longest)
+    list_differences(edit shadow, day, set_aside.size, only_stop, options.longest)
   }
 }
 

@@ -52,7 +52,7 @@ fn of_bus(day: Day, bus: Size, duty: Duty) -> List<Outcome> {
 }
 
 // Gives none if the log has no pickups, since it needn't say what really happened.
-pub fn find(town: Timetable, day: Day) -> Outcomes? {
+pub fn find_outcomes(town: Timetable, day: Day) -> Outcomes? {
   claim (result is none) == day.pickups.is_empty()
   claim if result is some(found) {
     found.size == town.duties.size and every bus, duty in town.duties {

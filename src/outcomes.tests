@@ -13,7 +13,7 @@ fn letters(picked_up: [Int], said: Report? = none) -> Text {
 
   for call in [0, 10] { day.pickups[(1, call)] = 0 }
   for call in picked_up { day.pickups[(0, call)] = 0 }
-  found = find(village(), day) else panic("the day has pickups")
+  found = find_outcomes(village(), day) else panic("the day has pickups")
   found[0]
     .map(outcome => match outcome {
       :left(_) => "L"
@@ -44,5 +44,5 @@ test "a report that a bus is done counts whatever its date" {
 
 test "a log with no pickups has no outcomes" {
   deliveries: List<Delivery> = [Delivery { arrives: 2 * hour, report: done }]
-  expect find(village(), Day { opens: 0, closes: hour, deliveries }) is none
+  expect find_outcomes(village(), Day { opens: 0, closes: hour, deliveries }) is none
 }

@@ -83,10 +83,10 @@ fn both_boards(town: Timetable, seen: Snapshot, dispute: Dispute?) -> Text {
 }
 
 // When and why the boards differed, and what really happened.
-fn heading(town: Timetable, known: Outcomes?, stop: Size, found: Difference) -> Text {
+fn heading(town: Timetable, outcomes: Outcomes?, stop: Size, found: Difference) -> Text {
   dispute = found.dispute
   duty = town.duties[dispute.bus]
-  outcome = match known.map(outcomes => outcomes[dispute.bus][dispute.call]) {
+  outcome = match outcomes.map(all => all[dispute.bus][dispute.call]) {
     some(:left(time)) => " It really left at {format_hh_mm(on_clock(time))}."
     some(:never_picked_up) => " It never picked up here."
     some(:unknown) => " It may or may not have picked up here."
@@ -100,20 +100,20 @@ fn heading(town: Timetable, known: Outcomes?, stop: Size, found: Difference) -> 
 }
 
 // A difference, with both boards at their furthest apart.
-pub fn difference(town: Timetable, known: Outcomes?, stop: Size, found: Difference) -> Text {
-  heading(town, known, stop, found) + both_boards(town, found.widest, found.dispute)
+pub fn difference(town: Timetable, outcomes: Outcomes?, stop: Size, found: Difference) -> Text {
+  heading(town, outcomes, stop, found) + both_boards(town, found.widest, found.dispute)
 }
 
 // A stop's boards at one redraw, under the difference that was going on then.
 pub fn snapshot(
   town: Timetable,
-  known: Outcomes?,
+  outcomes: Outcomes?,
   stop: Size,
   seen: Snapshot,
   found: Difference?,
 ) -> Text {
   title =
-    found.map(one => heading(town, known, stop, one)) else "{town.stops[stop]}, no difference\n"
+    found.map(one => heading(town, outcomes, stop, one)) else "{town.stops[stop]}, no difference\n"
   title + both_boards(town, seen, found?.dispute)
 }
 
