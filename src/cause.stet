@@ -3,7 +3,7 @@ import ./bus { Bus }
 import ./day { Delivery }
 import ./forecast
 import ./reports { Report }
-import ./timetable { Time }
+import ./timetable { Duty, Time }
 
 // If several causes apply, the one with the lowest precedence is given.
 pub table Cause | title: Str         | precedence: Int {
@@ -35,49 +35,65 @@ spec fn Cause.is_true_of(self, bus: Bus, call: Int, at_desk: Delivery?, now: Int
     return at_desk is some(held) and held.arrives + 60 < held.report.sent
   }
 
-  calls = bus.duty.calls
-  Delivery { arrives, report } = bus.newest else return false
+  heard = bus.newest else return false
+  report = heard.report
   if self is :older_report {
     return at_desk is some(held) and not says_the_same(held.report, report)
   }
 
-  if not (report.next <= call < calls.size) { return false }
-
-  next = calls[report.next]
-  is_this_trip = calls[call].trip == next.trip
-  time = bus.expected_time(call, now)
-  not_left_by = min(report.sent, arrives)
-  is_put_back = is_this_trip and time > max(now, calls[call].time + report.delay)
-  is_late_later = not is_this_trip and time > max(now, calls[call].time)
-
-  // Whether the bus was still waiting to start this call's trip after it could have left.
-  start = if report.turn is some(turn) and turn.last == report.next {
-    Int(turn.resume)
-  } else {
-    report.next + 1
-  }
-
-  has_overstayed = calls.get(start) is some(first)
-    and first.trip == calls[call].trip
-    and not_left_by > first.time
-    and not_left_by > next.time + report.delay + 120
+  if not (report.next <= call < bus.duty.calls.size) { return false }
 
   match self {
     :skipped_stop => any skipped in report.skips { skipped == call }
     :turned_early => report.turn is some(turn)
-      and (turn.last <= call < turn.resume or bus.goes_to(call) != calls[call].destination)
+      and (turn.last <= call < turn.resume or bus.goes_to(call) != bus.duty.calls[call].destination)
     :silent => bus.is_silent(now)
-    :carried_delay => is_late_later and not has_overstayed
-    :early_start => is_put_back
-      and time == max(now, calls[call].time)
-      and not_left_by <= next.time
-      and (report.next == 0
-        or calls[report.next - 1].trip != next.trip
-        or report.turn?.resume == report.next)
-    :overdue =>
-      (is_put_back and not_left_by > next.time + report.delay) or (is_late_later and has_overstayed)
+    :carried_delay =>
+      is_late_on_later_trip(bus, call, now) and not follows_overrun_layover(bus.duty, heard, call)
+    :early_start => is_later_than_reported(bus, call, now)
+      and bus.expected_time(call, now) == max(now, bus.duty.calls[call].time)
+      and is_yet_to_start(bus.duty, heard)
+    :overdue => (is_later_than_reported(bus, call, now) and was_behind_its_delay(bus.duty, heard))
+      or (is_late_on_later_trip(bus, call, now) and follows_overrun_layover(bus.duty, heard, call))
     :older_report | :fast_clock => false
   }
+}
+
+// Whether the call is on the bus's present trip, and is expected later than its delay alone says.
+spec fn is_later_than_reported(bus: Bus, call: Int, now: Int) -> Bool {
+  bus.newest?.report is some(report)
+    and bus.duty.calls.get(call) is some(scheduled)
+    and bus.duty.calls.get(report.next)?.trip == scheduled.trip
+    and bus.expected_time(call, now) > max(now, scheduled.time + report.delay)
+}
+
+// Whether the call is on a later trip, and is expected later than the timetable says.
+spec fn is_late_on_later_trip(bus: Bus, call: Int, now: Int) -> Bool {
+  bus.newest?.report is some(report)
+    and bus.duty.calls.get(call) is some(scheduled)
+    and bus.duty.calls.get(report.next)?.trip != scheduled.trip
+    and bus.expected_time(call, now) > max(now, scheduled.time)
+}
+
+// Whether the bus's next call begins a trip, and it reported no later than that was scheduled.
+spec fn is_yet_to_start(duty: Duty, heard: Delivery) -> Bool {
+  report = heard.report
+  duty.calls.get(report.next) is some(next)
+    and (duty.calls.get(report.next - 1)?.trip != next.trip or report.turn?.resume == report.next)
+    and min(report.sent, heard.arrives) <= next.time
+}
+
+// Whether the bus, when it reported, should already have left its next call by its own delay.
+spec fn was_behind_its_delay(duty: Duty, heard: Delivery) -> Bool {
+  duty.calls.get(heard.report.next) is some(next)
+    and min(heard.report.sent, heard.arrives) > next.time + heard.report.delay
+}
+
+// Whether the call is on the trip that a waiting bus has stayed too long to start.
+spec fn follows_overrun_layover(duty: Duty, heard: Delivery, call: Int) -> Bool {
+  forecast.layover_under_way(duty, heard) is some(layover)
+    and layover.is_overrun
+    and duty.calls.get(layover.start)?.trip == duty.calls.get(call)?.trip
 }
 
 // The old desk keeps nothing else of a report.
@@ -148,15 +164,12 @@ fn new_rule(bus: Bus, heard: Delivery, call: Size, now: Time) -> Cause? {
     if time <= max(now, calls[call].time) { return none }
 
     // A bus that's still waiting when it could have left isn't late because of its last trip.
-    has_overstayed = forecast.wait(bus.duty, heard) is some(waiting)
-      and calls[waiting.start].trip == calls[call].trip
-      and heard.as_of() > max(calls[waiting.start].time, waiting.rested)
-    return if has_overstayed { :overdue } else { :carried_delay }
+    return if forecast.has_overstayed(bus.duty, heard, call) { :overdue } else { :carried_delay }
   }
 
   proof forecast.delay_lasts_the_trip(bus.duty, heard, report.next, call, now)
   if time == max(now, calls[call].time + report.delay) { return none }
-  is_starting = bus.duty.starts_trip(report.next) or report.resumes_at(report.next)
+  is_starting = report.sets_off_at(bus.duty, report.next)
   if is_starting and report.delay < 0 and heard.as_of() <= next.time { return :early_start }
   if heard.as_of() > next.time + report.delay { :overdue } else { none }
 }

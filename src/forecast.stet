@@ -5,24 +5,56 @@ import ./timetable { Duty, Time, minute }
 // The least time that a driver needs between ending one trip and starting the next.
 pub const turnaround = 2 * minute
 
-// A bus that has got to where it ends its trip or turns back, and has yet to leave.
-pub data Wait {
-  start: Size,  // The call at which it joins its next trip. After its last, that's the duty's size.
-  rested: Int,  // When the driver has had time to turn round.
+// A bus that has got to where it ends its trip or turns back, and has yet to start its next trip.
+data Wait {
+  start: Size,  // The call at which it joins that trip.
+  leaves: Int,
+  has_overstayed: Bool,  // It was still there after it could have left.
 }
 
 // A bus may go on naming a call while it waits there, and its delay then says when it got there.
-pub fn wait(duty: Duty, heard: Delivery) -> Wait? {
+// Its turnaround runs from then, and it leaves no sooner than it was last known to be there.
+fn wait(duty: Duty, heard: Delivery) -> Wait? {
   report = heard.report
   got_there = (try duty.calls.get(report.next)).time + report.delay
   if got_there >= heard.as_of() { return none }
 
-  rested = got_there + turnaround
-  if report.turn is some(turn) and turn.last == report.next {
-    return Wait { start: turn.resume, rested }
+  start = if report.turn is some(turn) and turn.last == report.next {
+    turn.resume
+  } else if duty.ends_trip(report.next) {
+    report.next + 1
+  } else {
+    return none
   }
 
-  if duty.ends_trip(report.next) { Wait { start: report.next + 1, rested } } else { none }
+  could_leave = max((try duty.calls.get(start)).time, got_there + turnaround)
+  Wait {
+    start,
+    leaves: max(could_leave, heard.as_of()),
+    has_overstayed: heard.as_of() > could_leave,
+  }
+}
+
+// Whether the bus was still waiting to start this call's trip after it could have left.
+pub fn has_overstayed(duty: Duty, heard: Delivery, call: Size) -> Bool {
+  wait(duty, heard) is some(waiting)
+    and waiting.has_overstayed
+    and duty.calls[waiting.start].trip == duty.calls[call].trip
+}
+
+// When the bus starts a later trip at the call `start`, if it ends the one before at `gets_in`. A
+// layover absorbs what it can of a delay, and a bus that's early waits for its time.
+fn start_time(duty: Duty, heard: Delivery, start: Size, gets_in: Int) -> Int {
+  if wait(duty, heard) is some(waiting) and waiting.start == start { return waiting.leaves }
+  max(duty.calls[start].time, gets_in + turnaround)
+}
+
+// Whatever delay it reports, a bus that hadn't left its next call on time is at least that late.
+// Nor does it start a trip early.
+fn delay_at_next(duty: Duty, heard: Delivery) -> Int {
+  next = heard.report.next
+  delay = max(heard.report.delay, heard.as_of() - duty.calls[next].time)
+  if heard.report.sets_off_at(duty, next) { max(delay, 0) } else { delay }
 }
 
 // Gives a time for each of the duty's calls. One that the bus has passed, or that a turn cuts out,
@@ -50,20 +82,17 @@ pub fn times(duty: Duty, heard: Delivery, now: Time) -> List<Int> {
   claim every at in heard.report.next..result.size {
     if (duty.starts_trip(at) or heard.report.resumes_at(at)) and not heard.report.cuts_out(at) {
       result[at] >= duty.calls[at].time
-        and (at == heard.report.next or {
-          ready = if wait(duty, heard) is some(waiting) and waiting.start == at {
-            max(result[at - 1], max(waiting.rested, heard.as_of()))
-          } else {
-            result[at - 1] + turnaround
-          }
-
-          result[at] == max(duty.calls[at].time, ready)
-        })
+        and (at == heard.report.next
+          or result[at]
+            == if layover_under_way(duty, heard) is some(layover) and layover.start == at {
+              max(result[at - 1], layover.ends)
+            } else {
+              max(duty.calls[at].time, result[at - 1] + turnaround)
+            })
     }
   }
 
   report = heard.report
-  present_wait = wait(duty, heard)
   var expected = List<Int>(), time: Int = now, delay: Int = report.delay
   for at, call in duty.calls {
     invariant if report.is_possible(duty) {
@@ -82,22 +111,10 @@ pub fn times(duty: Duty, heard: Delivery, now: Time) -> List<Int> {
     }
 
     if at >= report.next and not report.cuts_out(at) {
-      is_next = at == report.next
-
-      // Whatever delay it reports, a bus that hadn't left a call on time is at least that late.
-      if is_next { delay = max(delay, heard.as_of() - call.time) }
-
-      // A layover absorbs what it can of the delay, and a bus that's early waits for its time.
-      if duty.starts_trip(at) or report.resumes_at(at) {
-        ready = if is_next {
-          call.time + delay
-        } else if present_wait is some(waiting) and waiting.start == at {
-          max(waiting.rested, heard.as_of())
-        } else {
-          time + turnaround
-        }
-
-        delay = max(0, ready - call.time)
+      if at == report.next {
+        delay = delay_at_next(duty, heard)
+      } else if report.sets_off_at(duty, at) {
+        delay = start_time(duty, heard, at, gets_in: time) - call.time
       }
 
       time = max(time, call.time + delay)
@@ -109,8 +126,28 @@ pub fn times(duty: Duty, heard: Delivery, now: Time) -> List<Int> {
   expected
 }
 
-// How far behind the timetable the bus will be at a call that it has yet to make. This judges
-// `times`, so it shares no helper or constant with it.
+// The spec functions below judge the code above, so they share no helper or constant with it.
+
+// The break that a waiting bus is taking before it joins its next trip, at the call `start`. It's
+// overrun if the bus was still there after both its scheduled start and its two minutes.
+pub spec data Layover { start: Int, ends: Int, is_overrun: Bool }
+
+pub spec fn layover_under_way(duty: Duty, heard: Delivery) -> Layover? {
+  report = heard.report
+  is_turning = report.turn?.last == report.next
+  start = if report.turn is some(turn) and is_turning { Int(turn.resume) } else { report.next + 1 }
+  (here, first) = (try duty.calls.get(report.next), try duty.calls.get(start))
+  (got_there, still_there) = (here.time + report.delay, min(report.sent, heard.arrives))
+  if got_there >= still_there or (first.trip == here.trip and not is_turning) { return none }
+
+  Layover {
+    start,
+    ends: max(first.time, max(got_there + 120, still_there)),
+    is_overrun: still_there > first.time and still_there > got_there + 120,
+  }
+}
+
+// How far behind the timetable the bus will be at a call that it has yet to make.
 pub spec fn lateness(duty: Duty, heard: Delivery, call: Int, now: Int) -> Int {
   decreases call
 
@@ -129,10 +166,8 @@ pub spec fn lateness(duty: Duty, heard: Delivery, call: Int, now: Int) -> Int {
   late_before = lateness(duty, heard, before, now)
   if not is_starting { return late_before }
 
-  got_there = calls[before].time + report.delay
-  still_there = min(report.sent, heard.arrives)
-  if before == report.next and got_there < still_there {
-    return max(max(got_there + 120, still_there) - calls[call].time, 0)
+  if layover_under_way(duty, heard) is some(layover) and layover.start == call {
+    return layover.ends - calls[call].time
   }
 
   max(max(now, calls[before].time + late_before) + 120 - calls[call].time, 0)

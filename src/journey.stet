@@ -25,7 +25,7 @@ pub fn drive(duty: Duty, bus: Size, edit rng: Rng) -> Journey {
     status.next = at
 
     var leaves: Int = call.time
-    if duty.starts_trip(at) or status.resumes_at(at) {
+    if status.sets_off_at(duty, at) {
       leaves = max(leaves, status.sent + forecast.turnaround)
       status.skips = diversion(duty, at, edit rng)
 

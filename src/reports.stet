@@ -12,7 +12,7 @@ pub data Report {
   bus: Size,
   sent: Time,
   next: Size,  // The first call that it hasn't left. After its last one, this is the duty's size.
-  delay: Delay = 0,  // How late it expects to be at that call.
+  delay: Delay = 0,  // How late it expects to be at that call, or was, if it's now waiting there.
   skips: List<Size> = [],  // Calls that it won't stop for, as on a diversion.
   turn: Turn? = none,
 }
@@ -27,6 +27,11 @@ pub fn Report.turns_back_by(self, call: Size) -> Bool {
 }
 
 pub fn Report.resumes_at(self, call: Size) -> Bool { @turn is some(turn) and call == turn.resume }
+
+// Whether the bus begins a trip at this call, either from the trip's start or after a turn.
+pub fn Report.sets_off_at(self, duty: Duty, call: Size) -> Bool {
+  duty.starts_trip(call) or @resumes_at(call)
+}
 
 // Which reports have to be believed, written apart from `fits`, which it judges. A report may name
 // only calls that the duty has, and a turn has to join one trip to the next at the same stop, with
