@@ -3,7 +3,7 @@ import ./board { Departure }
 import ./day { Delivery }
 import ./forecast
 import ./reports { Report }
-import ./timetable { Duty, Time, minute }
+import ./timetable { CallId, Duty, Time, minute }
 
 // A bus reports every 30 seconds, and is silent once its newest report is older than this.
 const silence_limit = 2 * minute
@@ -143,13 +143,13 @@ pub spec fn Bus.goes_to(self, call: Int) -> Int {
 }
 
 pub spec fn Bus.may_show(self, shown: Departure, now: Int) -> Bool {
-  @is_still_coming(shown.call, now)
-    and shown.stop == @duty.calls[shown.call].stop
-    and shown.destination == @goes_to(shown.call)
-    and shown.time == @expected_time(shown.call, now)
+  @is_still_coming(shown.id.call, now)
+    and shown.stop == @duty.calls[shown.id.call].stop
+    and shown.destination == @goes_to(shown.id.call)
+    and shown.time == @expected_time(shown.id.call, now)
     and shown.time >= now
     and shown.is_live == not @is_silent(now)
-    and (shown.is_live or shown.time == @duty.calls[shown.call].time)
+    and (shown.is_live or shown.time == @duty.calls[shown.id.call].time)
 }
 
 // The harm of a lost delay, stated without the forecast's rule. A bus is at least as late as it
@@ -158,10 +158,10 @@ pub spec fn Bus.may_show(self, shown: Departure, now: Int) -> Bool {
 pub spec fn Bus.could_make(self, shown: Departure) -> Bool {
   calls = @duty.calls
   report = @newest?.report else return true
-  if not shown.is_live or shown.call >= calls.size { return true }
-  every at in report.next..=shown.call {
+  if not shown.is_live or shown.id.call >= calls.size { return true }
+  every at in report.next..=shown.id.call {
     if calls[at].trip == calls[report.next].trip and not report.cuts_out(at) {
-      layover = if calls[at].trip == calls[shown.call].trip { 0 } else { 120 }
+      layover = if calls[at].trip == calls[shown.id.call].trip { 0 } else { 120 }
       shown.time >= calls[at].time + report.delay + layover
     }
   }
@@ -175,13 +175,13 @@ proof fn Bus.shows_what_it_could_make(self, shown: Departure, now: Int) {
   if shown.is_live and @newest is some(held) {
     calls = @duty.calls
     report = held.report
-    prove every at in report.next..=shown.call {
+    prove every at in report.next..=shown.id.call {
       if calls[at].trip == calls[report.next].trip and not report.cuts_out(at) {
-        layover = if calls[at].trip == calls[shown.call].trip { 0 } else { 120 }
+        layover = if calls[at].trip == calls[shown.id.call].trip { 0 } else { 120 }
         shown.time >= calls[at].time + report.delay + layover
       }
     } by {
-      forecast.delay_is_carried(@duty, held, at, shown.call, now)
+      forecast.delay_is_carried(@duty, held, at, shown.id.call, now)
     }
   }
 }
@@ -191,11 +191,11 @@ proof fn Bus.shows_what_it_could_make(self, shown: Departure, now: Int) {
 pub proof fn Bus.is_shown_on_time(self, heard: Delivery, shown: Departure, now: Int) {
   require @newest == heard, @may_show(shown, now)
   require heard.report.delay == 0, heard.arrives <= @duty.calls[heard.report.next].time
-  require @duty.calls[shown.call].trip == @duty.calls[heard.report.next].trip
+  require @duty.calls[shown.id.call].trip == @duty.calls[heard.report.next].trip
 
-  claim shown.time == max(now, @duty.calls[shown.call].time)
+  claim shown.time == max(now, @duty.calls[shown.id.call].time)
 
-  forecast.delay_lasts_the_trip(@duty, heard, heard.report.next, shown.call, now)
+  forecast.delay_lasts_the_trip(@duty, heard, heard.report.next, shown.id.call, now)
 }
 
 // The harm of a wait that's taken for a delay. A bus says that it has got to the end of its trip,
@@ -211,7 +211,7 @@ pub proof fn Bus.is_shown_leaving_on_time(
   spec calls = @duty.calls
   spec report = heard.report
 
-  require @newest == heard, @may_show(shown, now), report.next < start <= shown.call
+  require @newest == heard, @may_show(shown, now), report.next < start <= shown.id.call
   require if report.turn is some(turn) and turn.last == report.next {
     start == turn.resume
   } else {
@@ -221,30 +221,30 @@ pub proof fn Bus.is_shown_leaving_on_time(
   spec got_there = calls[report.next].time + report.delay
 
   require got_there < min(report.sent, heard.arrives), got_there + 120 <= calls[start].time
-  require heard.arrives <= now <= calls[start].time, calls[shown.call].trip == calls[start].trip
+  require heard.arrives <= now <= calls[start].time, calls[shown.id.call].trip == calls[start].trip
 
-  claim shown.time == calls[shown.call].time
+  claim shown.time == calls[shown.id.call].time
 
-  forecast.delay_lasts_the_trip(@duty, heard, start, shown.call, now)
+  forecast.delay_lasts_the_trip(@duty, heard, start, shown.id.call, now)
 }
 
 // The departures that the bus has left to make, in order. `number` is its place in the timetable.
 pub fn Bus.departures(self, number: Size, now: Time) -> List<Departure> {
-  claim every shown in result { shown.bus == number and @may_show(shown, now) }
+  claim every shown in result { shown.id.bus == number and @may_show(shown, now) }
   claim every shown in result { @could_make(shown) } by { @shows_what_it_could_make(shown, now) }
   claim every call in 0..@duty.calls.size {
     if @is_still_coming(call, now) {
-      any shown in result { shown.call == call }
+      any shown in result { shown.id.call == call }
     }
   }
 
   claim every later in 0..result.size {
-    every earlier in 0..later { result[earlier].call < result[later].call }
+    every earlier in 0..later { result[earlier].id.call < result[later].id.call }
   }
 
   claim every one in result {
     every other in result {
-      if one.call <= other.call { one.time <= other.time }
+      if one.id.call <= other.id.call { one.time <= other.time }
     }
   }
 
@@ -253,8 +253,7 @@ pub fn Bus.departures(self, number: Size, now: Time) -> List<Departure> {
   for at, call in @duty.calls {
     if times[at] >= now and @picks_up(at) {
       departures.push(Departure {
-        bus: number,
-        call: at,
+        id: CallId { bus: number, call: at },
         stop: call.stop,
         destination: @destination(at),
         time: times[at],

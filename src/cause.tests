@@ -6,7 +6,7 @@ import ./helpers { MorningCall, turn_at }
 import ./made_up_day
 import ./old_desk { Desk }
 import ./shadow { Shadow }
-import ./timetable { Call, hour, minute }
+import ./timetable { Call, CallId, hour, minute }
 
 // A stop at one redraw. `by_informed` is from a second old desk, which gets no overtaken report.
 data Seen {
@@ -61,7 +61,7 @@ fn disputes(edit shadow: Shadow, day: Day) -> List<(Dispute, Seen)> {
 }
 
 fn listed(board: [Departure], dispute: Dispute) -> Departure? {
-  board.first_where(shown => shown.bus == dispute.bus and shown.call == dispute.call)
+  board.first_where(shown => shown.id == dispute.about)
 }
 
 // An older report is blamed if the newest would have put the desk right, and not otherwise.
@@ -85,20 +85,20 @@ test "all day, each cause is true of what the bus really did" {
     expect_fair_blame(dispute, seen)
     causes.add(dispute.cause)
 
-    calls = shadow.town.duties[dispute.bus].calls
-    Call { trip, time, .. } = calls[dispute.call]
-    bus = dispute.bus
-    newest = seen.newest[dispute.bus] else panic("a disputed bus has reported")
+    CallId { bus, call } = dispute.about
+    calls = shadow.town.duties[bus].calls
+    Call { trip, time, .. } = calls[call]
+    newest = seen.newest[bus] else panic("a disputed bus has reported")
     by_old = listed(seen.by_old, dispute)
     by_new = listed(seen.by_new, dispute)
 
     // A trip has five calls, and a bus that turns back does so at the fourth.
     turning_call = trip * 5 + 3
     match dispute.cause {
-      :skipped_stop => expect day.left(bus, dispute.call) is none and newest.turn is none
+      :skipped_stop => expect day.left(bus, call) is none and newest.turn is none
       :turned_early => expect newest.turn is not none
-        and (day.left(bus, dispute.call) is none or day.left(bus, turning_call) is none)
-      :silent => expect seen.now - newest.sent > 2 * minute and dispute.call >= newest.next
+        and (day.left(bus, call) is none or day.left(bus, turning_call) is none)
+      :silent => expect seen.now - newest.sent > 2 * minute and call >= newest.next
       :carried_delay => {
         expect calls[newest.next].trip < trip and newest.delay > 0
         expect by_new is not some(shown) or (shown.is_live and shown.time > time)

@@ -2,7 +2,7 @@
 import ./day { Day, Delivery, Pickups }
 import ./log_line { LeftLine, Mistake, ReportLine }
 import ./reports { Report, Turn }
-import ./timetable { Duty, Time, Timetable }
+import ./timetable { CallId, Duty, Time, Timetable }
 
 const byte_order_mark = "\u{feff}"
 
@@ -112,13 +112,14 @@ fn delivery(town: Timetable, line: ReportLine) -> Delivery {
 
 fn add_pickup(town: Timetable, edit pickups: Pickups, line: LeftLine) {
   claim if fails { identical(pickups, old pickups) }
-  claim every key, time in old pickups { pickups.get(key) == time }
+  claim every id, time in old pickups { pickups.get(id) == time }
 
   bus = find_bus(town, line.bus)
   call = find_call(town.duties[bus], line.call)
   if town.duties[bus].ends_trip(call) { fail Misfit.trip_ends }
-  if pickups.has((bus, call)) { fail Misfit.repeated_pickup }
-  pickups[(bus, call)] = line.time
+  id = CallId { bus, call }
+  if pickups.has(id) { fail Misfit.repeated_pickup }
+  pickups[id] = line.time
 }
 
 pub fn read(town: Timetable, contents: [u8]) -> DeskLog {

@@ -33,7 +33,7 @@ test "a log's buses and calls are found in the timetable" {
     ],
   }
 
-  day.pickups[(1, 0)] = 18 * minute + 59
+  day.pickups[CallId { bus: 1, call: 0 }] = 18 * minute + 59
   expect read(village(), contents) == DeskLog { day }
 }
 

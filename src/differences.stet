@@ -1,13 +1,13 @@
 // Joins the moments at which one stop's two boards differ into stretches of time.
 import ./board { Departure }
 import ./cause { Cause }
-import ./timetable { Time, minute }
+import ./timetable { CallId, Time, minute }
 
 // The boards are redrawn this often, in seconds, so each thing that they show lasts this long.
 pub const redraw = 15
 
 // The departure that gets the blame when two boards differ, and why.
-pub data Dispute { bus: Size, call: Size, cause: Cause }
+pub data Dispute { about: CallId, cause: Cause }
 
 // A stop's two boards, as they were drawn at one moment.
 pub data Snapshot { at: Time, old_board: List<Departure>, new_board: List<Departure> }
@@ -18,10 +18,6 @@ pub data Difference { dispute: Dispute, from: Time, until: Time, widest: Snapsho
 
 pub fn Difference.seconds(self) -> Int { @until - @from }
 
-pub fn Dispute.is_about(self, departure: Departure) -> Bool {
-  departure.bus == @bus and departure.call == @call
-}
-
 // How many minutes apart the boards are over the disputed departure. A board that doesn't list it
 // is judged by what it has on that line, and the gap is 0 if it stops short of that.
 fn Snapshot.gap(self, dispute: Dispute) -> Int {
@@ -29,16 +25,15 @@ fn Snapshot.gap(self, dispute: Dispute) -> Int {
   claim if board.has_no_repeats(@old_board) and board.has_no_repeats(@new_board) {
     every by_old in @old_board {
       every by_new in @new_board {
-        if (by_old.bus, by_old.call) == (dispute.bus, dispute.call)
-            and (by_new.bus, by_new.call) == (dispute.bus, dispute.call) {
+        if by_old.id == dispute.about and by_new.id == dispute.about {
           result == (by_old.time / 60 - by_new.time / 60).abs()
         }
       }
     }
   }
 
-  old_line = @old_board.find_where(shown => dispute.is_about(shown))
-  new_line = @new_board.find_where(shown => dispute.is_about(shown))
+  old_line = @old_board.find_where(shown => shown.id == dispute.about)
+  new_line = @new_board.find_where(shown => shown.id == dispute.about)
   line = old_line else new_line else return 0
   by_old = @old_board.get(line) else return 0
   by_new = @new_board.get(new_line else line) else return 0

@@ -1,5 +1,5 @@
-const one = Dispute { bus: 0, call: 1, cause: :silent }
-const another = Dispute { bus: 0, call: 1, cause: :skipped_stop }
+const one = Dispute { about: CallId { bus: 0, call: 1 }, cause: :silent }
+const another = Dispute { about: CallId { bus: 0, call: 1 }, cause: :skipped_stop }
 
 // Each item is one redraw's dispute, if it had any.
 fn stretches(redraws: [Dispute?]) -> List<(Int, Int)> {
@@ -30,7 +30,7 @@ test "a difference is going on from its first second until just before its end" 
 }
 
 test "a difference keeps the boards from when they were first furthest apart" {
-  by_old = Departure { bus: 0, call: 1, stop: 1, destination: 3, time: 5 * minute, is_live: true }
+  by_old = Departure { id: one.about, stop: 1, destination: 3, time: 5 * minute, is_live: true }
   var history = History.new()
   for at, late in [1, 4, 4, 2] {
     by_new = Departure { ..by_old, time: by_old.time + late * minute }
@@ -41,8 +41,8 @@ test "a difference keeps the boards from when they were first furthest apart" {
 }
 
 test "the boards are furthest apart when the disputed bus is, though another takes its line" {
-  by_old = Departure { bus: 0, call: 1, stop: 1, destination: 3, time: 5 * minute, is_live: true }
-  other = Departure { ..by_old, bus: 1, time: 7 * minute }
+  by_old = Departure { id: one.about, stop: 1, destination: 3, time: 5 * minute, is_live: true }
+  other = Departure { ..by_old, id: CallId { bus: 1, call: 1 }, time: 7 * minute }
   var history = History.new()
   for at, late in [3, 11, 4] {
     by_new = Departure { ..by_old, time: by_old.time + late * minute }
@@ -54,9 +54,9 @@ test "the boards are furthest apart when the disputed bus is, though another tak
 }
 
 test "a board that leaves the disputed bus out is judged by what it has on that line" {
-  ghost = Departure { bus: 0, call: 1, stop: 1, destination: 3, time: 5 * minute, is_live: true }
-  sooner = Departure { ..ghost, bus: 1, time: minute }
-  later = Departure { ..ghost, bus: 2, time: 12 * minute }
+  ghost = Departure { id: one.about, stop: 1, destination: 3, time: 5 * minute, is_live: true }
+  sooner = Departure { ..ghost, id: CallId { bus: 1, call: 1 }, time: minute }
+  later = Departure { ..ghost, id: CallId { bus: 2, call: 1 }, time: 12 * minute }
   with_ghost: List<Departure> = [sooner, ghost]
   expect Snapshot { at: 0, old_board: with_ghost, new_board: [sooner, later] }.gap(one) == 7
   expect Snapshot { at: 0, old_board: [sooner, later], new_board: with_ghost }.gap(one) == 7

@@ -5,7 +5,7 @@ import ./fleet { Fleet }
 import ./helpers { AnyBus, MinuteOfService, MorningCall, turn_at }
 import ./shadow { Shadow }
 import ./time_text { format_hh_mm, format_hh_mm_ss }
-import ./timetable { Timetable, hour, minute }
+import ./timetable { CallId, Timetable, hour, minute }
 
 // The boards are open for four minutes, and reports come from a minute before that.
 pub const opens = 6 * hour + 20 * minute
@@ -67,17 +67,17 @@ test "no log makes the new board break a rule" (said: List<DirtyLine>) {
   shadow.play(found.day, (now, boards) => {
     all = boards.by_new.flat_map(board => board)
     for shown in all {
-      heard =
-        possible.filter(one => one.bus() == shown.bus and one.age >= -6 and one.arrives() <= now)
+      CallId { bus, call } = shown.id
+      heard = possible.filter(one => one.bus() == bus and one.age >= -6 and one.arrives() <= now)
       newest =
         heard.sorted_by(one => (-one.sent(), -one.place(), one.is_plain(), one.arrives())).first()
       expect shown.is_live == (newest is some(one) and now - min(one.sent(), one.arrives()) <= 120)
       if newest is some(one) {
-        expect shown.call >= one.place() and not one.skips.any(call => call == shown.call)
-        expect one.turn != shown.call and not one.cuts_out(shown.call)
+        expect call >= one.place() and not one.skips.any(skipped => skipped == call)
+        expect one.turn != call and not one.cuts_out(call)
       }
 
-      expect all.all(one => one.bus != shown.bus or one.call < shown.call or one.time >= shown.time)
+      expect all.all(one => one.id.bus != bus or one.id.call < call or one.time >= shown.time)
     }
   })
 }

@@ -3,7 +3,7 @@ import ./board { Departure }
 import ./bus { Bus, Receipt }
 import ./day { Delivery }
 import ./reports { Report }
-import ./timetable { Time, Timetable }
+import ./timetable { CallId, Time, Timetable }
 
 pub type Fleet { pub readonly buses: List<Bus>, pub readonly stop_count: Size }
   // Every call has a board to appear on.
@@ -98,19 +98,23 @@ pub fn Fleet.receive(edit self, report: Report, now: Time) -> Receipt {
 }
 
 spec fn is_in_order(one: Departure, other: Departure) -> Bool {
-  if one.bus == other.bus and one.call <= other.call { one.time <= other.time } else { true }
+  if one.id.bus == other.id.bus and one.id.call <= other.id.call {
+    one.time <= other.time
+  } else {
+    true
+  }
 }
 
-spec fn lists(departures: [Departure], bus: Int, call: Int) -> Bool {
-  any shown in departures { shown.bus == bus and shown.call == call }
+spec fn lists(departures: [Departure], id: CallId) -> Bool {
+  any shown in departures { shown.id == id }
 }
 
 fn Fleet.departures(self, now: Time) -> List<Departure> {
   claim every shown in result {
-    shown.bus < @buses.size and @buses[shown.bus].may_show(shown, now)
+    shown.id.bus < @buses.size and @buses[shown.id.bus].may_show(shown, now)
   }
 
-  claim every shown in result { @buses[shown.bus].could_make(shown) }
+  claim every shown in result { @buses[shown.id.bus].could_make(shown) }
   claim board.has_no_repeats(result)
 
   claim every one in result {
@@ -119,7 +123,7 @@ fn Fleet.departures(self, now: Time) -> List<Departure> {
 
   claim every number, bus in @buses {
     every call in 0..bus.duty.calls.size {
-      if bus.is_still_coming(call, now) { lists(result, number, call) }
+      if bus.is_still_coming(call, now) { lists(result, CallId { bus: number, call }) }
     }
   }
 
@@ -136,13 +140,15 @@ pub fn Fleet.boards(self, now: Time) -> List<List<Departure>> {
   // that its report implies, or its scheduled time if it's silent.
   claim every stop, here in result {
     every shown in here {
-      shown.stop == stop and shown.bus < @buses.size and @buses[shown.bus].may_show(shown, now)
+      shown.stop == stop
+        and shown.id.bus < @buses.size
+        and @buses[shown.id.bus].may_show(shown, now)
     }
   }
 
   // No live bus is promised sooner than its delay allows, on this trip or a later one.
   claim every here in result {
-    every shown in here { @buses[shown.bus].could_make(shown) }
+    every shown in here { @buses[shown.id.bus].could_make(shown) }
   }
 
   // Across all the boards, a bus's times never run backward.
@@ -158,8 +164,7 @@ pub fn Fleet.boards(self, now: Time) -> List<List<Departure>> {
   claim every here in result {
     here.size <= 3 and every later, below in here {
       every above in here[..later] {
-        above.is_ahead_of(below.time, below.bus, below.call)
-          and (above.bus != below.bus or above.call != below.call)
+        above.is_ahead_of(below.time, below.id) and above.id != below.id
       }
     }
   }
@@ -169,9 +174,10 @@ pub fn Fleet.boards(self, now: Time) -> List<List<Departure>> {
     every at, call in bus.duty.calls {
       if bus.is_still_coming(at, now) {
         here = result[call.stop]
-        lists(here, number, at)
+        id = CallId { bus: number, call: at }
+        lists(here, id)
           or (here.size == 3
-            and every shown in here { shown.is_ahead_of(bus.expected_time(at, now), number, at) })
+            and every shown in here { shown.is_ahead_of(bus.expected_time(at, now), id) })
       }
     }
   }

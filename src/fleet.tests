@@ -133,7 +133,7 @@ fn Fleet.lines(self, stop: Size, now: Time) -> List<Text> {
   town = village()
   @boards(now)[stop].map(line => {
     label = if line.is_live { " live" } else { "" }
-    "{town.duties[line.bus].bus} {town.stops[line.destination]} {line.time / minute}{label}"
+    "{town.duties[line.id.bus].bus} {town.stops[line.destination]} {line.time / minute}{label}"
   })
 }
 
@@ -158,11 +158,11 @@ test "a delay of hours reaches the board, less four minutes for each layover" {
 test "of buses that are due in the same second, the timetable's first three are listed" {
   duties = ["A", "B", "C", "D"].map(name => shuttle(name))
   var fleet = Fleet.new(Timetable { ..village(), duties })
-  expect fleet.boards(0)[church].map(shown => shown.bus) == [0, 1, 2]
+  expect fleet.boards(0)[church].map(shown => shown.id.bus) == [0, 1, 2]
 
   // One second is enough to take a place.
   _ = fleet.receive(Report { bus: 3, sent: 11 * minute, next: 1, delay: -1 }, 11 * minute)
-  expect fleet.boards(11 * minute)[church].map(shown => shown.bus) == [3, 0, 1]
+  expect fleet.boards(11 * minute)[church].map(shown => shown.id.bus) == [3, 0, 1]
 }
 
 test "a bus that passed early isn't shown, even after it goes silent" {

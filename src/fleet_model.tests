@@ -4,7 +4,7 @@ import ./day { Delivery }
 import ./fleet { Fleet }
 import ./helpers { turn_at, village }
 import ./reports { Report }
-import ./timetable { Call }
+import ./timetable { Call, CallId }
 
 // These ranges are small, so that reports often tie or overtake each other.
 type HalfMinutes = Int where 0 <= it <= 160
@@ -79,7 +79,7 @@ fn lateness(calls: [Call], heard: Delivery, call: Int, now: Int) -> Int {
 fn model_departure(calls: [Call], heard: [Delivery], bus: Int, call: Int, now: Int) -> Departure? {
   if call % 4 == 3 { return none }
   Call { stop, destination, time, .. } = calls[call]
-  var shown = Departure { bus, call, stop, destination, time, is_live: false }
+  var shown = Departure { id: CallId { bus, call }, stop, destination, time, is_live: false }
 
   newest_first = heard.sorted_by(one => {
     is_plain = one.report.skips.is_empty() and one.report.turn is none

@@ -17,9 +17,9 @@ fn report_line(town: Timetable, delivery: Delivery) -> Text {
 pub fn write(town: Timetable, day: Day) -> Text {
   var text = "hours {format_hh_mm(day.opens)} {format_hh_mm(day.closes)}\n"
   for delivery in day.deliveries { text.add("{report_line(town, delivery)}\n") }
-  for (bus, call), time in day.pickups {
-    duty = town.duties[bus]
-    text.add("left {format_hh_mm_ss(time)} {duty.bus} {format_hh_mm(duty.calls[call].time)}\n")
+  for id, time in day.pickups {
+    duty = town.duties[id.bus]
+    text.add("left {format_hh_mm_ss(time)} {duty.bus} {format_hh_mm(duty.calls[id.call].time)}\n")
   }
 
   text

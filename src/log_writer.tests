@@ -1,7 +1,7 @@
 import ./helpers { village }
 import ./old_desk { Desk }
 import ./reports { Report, Turn }
-import ./timetable { hour, minute }
+import ./timetable { CallId, hour, minute }
 
 test "a day is written as its hours, its reports and its pickups" {
   turn = Turn { last: 2, resume: 5 }
@@ -15,7 +15,7 @@ test "a day is written as its hours, its reports and its pickups" {
     ],
   }
 
-  day.pickups[(1, 0)] = 18 * minute + 59
+  day.pickups[CallId { bus: 1, call: 0 }] = 18 * minute + 59
   expect write(village(), day) == """
     hours 00:05 25:00
     report 00:10:04 A 00:10:01 00:15 -30 skip 00:15 skip 00:41 turn 00:20

@@ -2,7 +2,7 @@
 import random { Rng }
 import ./day { Day, Delivery, Pickups }
 import ./journey { Journey }
-import ./timetable { Timetable, minute }
+import ./timetable { CallId, Timetable, minute }
 
 const report_interval = 30
 
@@ -25,7 +25,7 @@ pub fn make(timetable: Timetable, seed: Int) -> Day {
   var pickups = Pickups()
   for bus, driven in journeys {
     for call in 0..timetable.duties[bus].calls.size {
-      if driven.left(call) is some(time) { pickups[(bus, call)] = time }
+      if driven.left(call) is some(time) { pickups[CallId { bus, call }] = time }
     }
   }
 

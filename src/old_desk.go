@@ -39,8 +39,7 @@ func (d *Desk) Boards(now Int) [][]Departure {
 	for stop := range boards {
 		for _, line := range d.old.Board(stop, now) {
 			boards[stop] = append(boards[stop], Departure{
-				Bus:         line.Vehicle,
-				Call:        line.Call,
+				ID:          CallId{Bus: line.Vehicle, Call: line.Call},
 				Stop:        stop,
 				Destination: line.Destination,
 				Time:        line.Time,

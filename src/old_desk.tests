@@ -1,5 +1,5 @@
 import ./fleet { Fleet }
-import ./timetable { hour, minute }
+import ./timetable { CallId, hour, minute }
 
 test "the town's timetable comes out of Go" {
   town = Desk.open().timetable()
@@ -35,7 +35,7 @@ const fish_market = 1
 // The time that Fish Market's board gives for a call of bus 101, in minutes after six. That bus is
 // scheduled there at 06:06 by its call 1, and at 06:48 by its call 8.
 fn Desk.minutes_shown(self, call: Size, now: Time) -> Int? {
-  line = try @boards(now)[fish_market].first_where(line => line.bus == 0 and line.call == call)
+  line = try @boards(now)[fish_market].first_where(line => line.id == CallId { bus: 0, call })
   (line.time - six) / minute
 }
 
@@ -58,8 +58,13 @@ test "the old desk keeps a silent bus live, and due" {
   var desk = Desk.open()
   desk.receive(Report { bus: 0, sent: six, next: 1 })
   now = six + 20 * minute
-  expect desk.boards(now)[fish_market][0]
-    == Departure { bus: 0, call: 1, stop: fish_market, destination: 4, time: now, is_live: true }
+  expect desk.boards(now)[fish_market][0] == Departure {
+    id: CallId { bus: 0, call: 1 },
+    stop: fish_market,
+    destination: 4,
+    time: now,
+    is_live: true,
+  }
 }
 
 test "the old desk shows a bus at a stop that it will skip" {

@@ -11,8 +11,8 @@ fn letters(picked_up: [Int], said: Report? = none) -> Text {
     day.deliveries.push(Delivery { arrives: 2 * hour, report })
   }
 
-  for call in [0, 10] { day.pickups[(1, call)] = 0 }
-  for call in picked_up { day.pickups[(0, call)] = 0 }
+  for call in [0, 10] { day.pickups[CallId { bus: 1, call }] = 0 }
+  for call in picked_up { day.pickups[CallId { bus: 0, call }] = 0 }
   found = find_outcomes(village(), day) else panic("the day has pickups")
   found[0]
     .map(outcome => match outcome {

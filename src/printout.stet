@@ -8,7 +8,7 @@ import ./outcomes { Outcomes }
 import ./score { Score }
 import ./sign
 import ./time_text { format_hh_mm, format_hh_mm_ss, on_clock }
-import ./timetable { Time, Timetable, hour, minute }
+import ./timetable { CallId, Time, Timetable, hour, minute }
 
 // These have room for "99 min", and a longer countdown widens both.
 const time_width = 6
@@ -57,7 +57,7 @@ fn board_text(town: Timetable, shown: [Departure], now: Time, dispute: Dispute?)
   if shown.is_empty() { return ["  No more departures"] }
   widened_by = widening(shown, now)
   shown.map(departure => {
-    mark = if dispute is some(blamed) and blamed.is_about(departure) { "*" } else { " " }
+    mark = if dispute?.about == departure.id { "*" } else { " " }
     "{mark} {sign_text(sign.line(town, departure, now), widened_by)}"
   })
 }
@@ -84,9 +84,9 @@ fn both_boards(town: Timetable, seen: Snapshot, dispute: Dispute?) -> Text {
 
 // When and why the boards differed, and what really happened.
 fn heading(town: Timetable, outcomes: Outcomes?, stop: Size, found: Difference) -> Text {
-  dispute = found.dispute
-  duty = town.duties[dispute.bus]
-  outcome = match outcomes.map(all => all[dispute.bus][dispute.call]) {
+  CallId { bus, call } = found.dispute.about
+  duty = town.duties[bus]
+  outcome = match outcomes.map(all => all[bus][call]) {
     some(:left(time)) => " It really left at {format_hh_mm(on_clock(time))}."
     some(:never_picked_up) => " It never picked up here."
     some(:unknown) => " It may or may not have picked up here."
@@ -94,9 +94,9 @@ fn heading(town: Timetable, outcomes: Outcomes?, stop: Size, found: Difference) 
   }
 
   (from, until) = (format_hh_mm_ss(on_clock(found.from)), format_hh_mm_ss(on_clock(found.until)))
-  scheduled = format_hh_mm(on_clock(duty.calls[dispute.call].time))
+  scheduled = format_hh_mm(on_clock(duty.calls[call].time))
   "{town.stops[stop]}, {from} to {until}, for {length(found.seconds())}\n"
-    + "  Bus {duty.bus}, scheduled for {scheduled}, {explanation(dispute.cause)}.{outcome}\n"
+    + "  Bus {duty.bus}, scheduled for {scheduled}, {explanation(found.dispute.cause)}.{outcome}\n"
 }
 
 // A difference, with both boards at their furthest apart.

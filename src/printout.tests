@@ -27,7 +27,7 @@ fn departures(lines: Lines) -> List<Departure> {
   lines.map(line => {
     Drawn { bus, destination, digits, is_longest, is_live } = line
     away = if is_longest or digits == 0 { Int(10).pow(digits) - 1 } else { Int(10).pow(digits - 1) }
-    Departure { bus, call: 0, stop: 0, destination, time: away * minute, is_live }
+    Departure { id: CallId { bus, call: 0 }, stop: 0, destination, time: away * minute, is_live }
   })
 }
 

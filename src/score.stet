@@ -3,20 +3,20 @@ import ./board { Departure }
 import ./differences { redraw }
 import ./outcomes { Outcome, Outcomes }
 import ./sign
-import ./timetable { Time, minute }
+import ./timetable { CallId, Time, minute }
 
 // "Due" is taken as true if the bus really leaves within this long of it, before or after.
 const patience = 2 * minute
 
 pub data Score {
-  falsely_due: Set<(Int, Int)> = Set(),  // Each is a bus and its call.
+  falsely_due: Set<CallId> = Set(),
   falsely_due_seconds: Int = 0,
-  shown_on_leaving: Int = 0,  // How many departures were on their stop's board as they left.
-  due_unknown: Set<(Int, Int)> = Set(),  // These were Due, and the log can't tell if they came.
+  shown_on_leaving: Int = 0,         // How many departures were on their stop's board as they left.
+  due_unknown: Set<CallId> = Set(),  // These were Due, and the log can't tell if they came.
 }
 
 spec fn outcome_of(shown: Departure, outcomes: Outcomes) -> Outcome? {
-  (try outcomes.get(shown.bus)).get(shown.call)
+  (try outcomes.get(shown.id.bus)).get(shown.id.call)
 }
 
 // Whether the bus really picked up for this departure at some time in `from..=until`.
@@ -32,17 +32,13 @@ spec fn is_falsely_due(shown: Departure, outcomes: Outcomes, now: Int) -> Bool {
     and not leaves_within(shown, outcomes, now - 120, now + 120)
 }
 
-spec fn falsely_lists(board: [Departure], key: (Int, Int), outcomes: Outcomes, now: Int) -> Bool {
-  any shown in board {
-    (shown.bus, shown.call) == key and is_falsely_due(shown, outcomes, now)
-  }
+spec fn falsely_lists(board: [Departure], id: CallId, outcomes: Outcomes, now: Int) -> Bool {
+  any shown in board { shown.id == id and is_falsely_due(shown, outcomes, now) }
 }
 
-spec fn lists_unknown(board: [Departure], key: (Int, Int), outcomes: Outcomes, now: Int) -> Bool {
+spec fn lists_unknown(board: [Departure], id: CallId, outcomes: Outcomes, now: Int) -> Bool {
   any shown in board {
-    (shown.bus, shown.call) == key
-      and is_due(shown, now)
-      and outcome_of(shown, outcomes) is some(:unknown)
+    shown.id == id and is_due(shown, now) and outcome_of(shown, outcomes) is some(:unknown)
   }
 }
 
@@ -52,16 +48,16 @@ pub fn Score.mark(edit self, boards: [List<Departure>], outcomes: Outcomes, now:
     == old @falsely_due_seconds
       + 15 * boards.sum(here => here.count(shown => is_falsely_due(shown, outcomes, now)))
 
-  claim every key: (Int, Int) {
-    @falsely_due.has(key)
-      == ((old @falsely_due).has(key)
-        or any here in boards { falsely_lists(here, key, outcomes, now) })
+  claim every id: CallId {
+    @falsely_due.has(id)
+      == ((old @falsely_due).has(id)
+        or any here in boards { falsely_lists(here, id, outcomes, now) })
   }
 
-  claim every key: (Int, Int) {
-    @due_unknown.has(key)
-      == ((old @due_unknown).has(key)
-        or any here in boards { lists_unknown(here, key, outcomes, now) })
+  claim every id: CallId {
+    @due_unknown.has(id)
+      == ((old @due_unknown).has(id)
+        or any here in boards { lists_unknown(here, id, outcomes, now) })
   }
 
   // A bus is counted at the last redraw before it leaves.
@@ -70,41 +66,41 @@ pub fn Score.mark(edit self, boards: [List<Departure>], outcomes: Outcomes, now:
       + boards.sum(here => here.count(shown => leaves_within(shown, outcomes, now + 1, now + 15)))
 
   for stop, shown in boards {
-    invariant every key: (Int, Int) {
-      @falsely_due.has(key)
-        == ((old @falsely_due).has(key)
-          or any here in boards[..stop] { falsely_lists(here, key, outcomes, now) })
+    invariant every id: CallId {
+      @falsely_due.has(id)
+        == ((old @falsely_due).has(id)
+          or any here in boards[..stop] { falsely_lists(here, id, outcomes, now) })
     }
 
-    invariant every key: (Int, Int) {
-      @due_unknown.has(key)
-        == ((old @due_unknown).has(key)
-          or any here in boards[..stop] { lists_unknown(here, key, outcomes, now) })
+    invariant every id: CallId {
+      @due_unknown.has(id)
+        == ((old @due_unknown).has(id)
+          or any here in boards[..stop] { lists_unknown(here, id, outcomes, now) })
     }
 
     spec before = self
     for at, departure in shown {
-      invariant every key: (Int, Int) {
-        @falsely_due.has(key)
-          == (before.falsely_due.has(key) or falsely_lists(shown[..at], key, outcomes, now))
+      invariant every id: CallId {
+        @falsely_due.has(id)
+          == (before.falsely_due.has(id) or falsely_lists(shown[..at], id, outcomes, now))
       }
 
-      invariant every key: (Int, Int) {
-        @due_unknown.has(key)
-          == (before.due_unknown.has(key) or lists_unknown(shown[..at], key, outcomes, now))
+      invariant every id: CallId {
+        @due_unknown.has(id)
+          == (before.due_unknown.has(id) or lists_unknown(shown[..at], id, outcomes, now))
       }
 
-      outcome = outcomes[departure.bus][departure.call]
+      outcome = outcomes[departure.id.bus][departure.id.call]
       if outcome is :left(time) and now < time <= now + redraw { @shown_on_leaving += 1 }
       if sign.when(departure, now) is not :due { continue }
 
       match outcome {
         :left(time) if (time - now).abs() <= patience => {}
         :left(_) | :never_picked_up => {
-          @falsely_due.add((departure.bus, departure.call))
+          @falsely_due.add(departure.id)
           @falsely_due_seconds += redraw
         }
-        :unknown => @due_unknown.add((departure.bus, departure.call))
+        :unknown => @due_unknown.add(departure.id)
       }
     }
   }

@@ -6,7 +6,7 @@ import ./differences { Dispute, History, Snapshot, redraw }
 import ./fleet { Fleet }
 import ./old_desk { Desk }
 import ./sign
-import ./timetable { Time, Timetable }
+import ./timetable { CallId, Time, Timetable }
 
 pub type Shadow {
   pub readonly town: Timetable,
@@ -82,13 +82,14 @@ fn Shadow.compare(edit self, boards: Boards, now: Time) {
 
   for stop, new_board in boards.by_new {
     old_board = boards.by_old[stop]
-    Departure { bus, call, .. } = sign.disputed(@town, old_board, new_board, now) else continue
+    blamed = sign.disputed(@town, old_board, new_board, now) else continue
+    CallId { bus, call } = blamed.id
     at_desk = @desk.last_report(bus).map(report => Delivery { arrives: @arrivals[bus], report })
     why = cause.find(@fleet.buses[bus], call, at_desk, now)
       else panic("the two sides differ in a way that has no known cause")
 
     @histories[stop].record(
-      Dispute { bus, call, cause: why },
+      Dispute { about: blamed.id, cause: why },
       Snapshot { at: now, old_board, new_board },
     )
   }

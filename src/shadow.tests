@@ -28,7 +28,7 @@ fn found(stop: Size, until: Int, deliveries: [Delivery]) -> List<(Cause, Int, In
   shadow.play(Day { opens: six, closes: six + until * minute, deliveries }, (_, _) => {})
   shadow.histories[stop].differences.map(difference => {
     dispute = difference.dispute
-    (dispute.cause, Int(dispute.call), difference.from - six, difference.seconds())
+    (dispute.cause, Int(dispute.about.call), difference.from - six, difference.seconds())
   })
 }
 
@@ -207,12 +207,13 @@ test "all day, the new boards keep their rules against what really happened" {
 
     for shown in boards.by_new {
       for departure in shown {
-        newest = heard[departure.bus]
-        expect departure.call >= newest.next and not newest.skips.has(departure.call)
+        CallId { bus, call } = departure.id
+        newest = heard[bus]
+        expect call >= newest.next and not newest.skips.has(call)
         expect departure.is_live == (now - newest.sent <= 2 * minute)
 
         // A bus that leaves unheard, or early and silent, can linger, but only for two minutes.
-        left = day.left(departure.bus, departure.call)
+        left = day.left(bus, call)
         if left is some(time) { expect now <= time + 2 * minute }
       }
     }

@@ -24,7 +24,7 @@ pub fn when(departure: Departure, now: Time) -> When {
 
 pub fn line(town: Timetable, departure: Departure, now: Time) -> Line {
   Line {
-    route: town.duties[departure.bus].route,
+    route: town.duties[departure.id.bus].route,
     destination: town.stops[departure.destination],
     when: when(departure, now),
   }
@@ -36,7 +36,7 @@ pub fn lines(town: Timetable, board: [Departure], now: Time) -> List<Line> {
 
 // Whether a passenger couldn't tell two lines apart. It's written without `line`, which it judges.
 spec fn read_alike(town: Timetable, one: Departure, other: Departure) -> Bool {
-  town.duties.get(one.bus)?.route == town.duties.get(other.bus)?.route
+  town.duties.get(one.id.bus)?.route == town.duties.get(other.id.bus)?.route
     and town.stops.get(one.destination) == town.stops.get(other.destination)
     and one.is_live == other.is_live
     and one.time / 60 == other.time / 60
@@ -48,9 +48,7 @@ pub spec fn look_alike(town: Timetable, first: [Departure], second: [Departure])
 
 // Whether the board leaves this departure out, or says something else about it.
 spec fn contradicts(town: Timetable, board: [Departure], shown: Departure) -> Bool {
-  every other in board {
-    other.bus != shown.bus or other.call != shown.call or not read_alike(town, shown, other)
-  }
+  every other in board { other.id != shown.id or not read_alike(town, shown, other) }
 }
 
 // Whether one of the two boards has this departure, and the other contradicts it.
@@ -66,7 +64,7 @@ spec fn is_contested(
 
 // Whether the board has this departure too, and it reads the same there.
 fn confirms(town: Timetable, board: [Departure], shown: Departure, now: Time) -> Bool {
-  board.any(other => other.is_same_call(shown) and line(town, other, now) == line(town, shown, now))
+  board.any(other => other.id == shown.id and line(town, other, now) == line(town, shown, now))
 }
 
 // The departure that gets the blame, or none if the boards read the same.
@@ -79,8 +77,7 @@ pub fn disputed(town: Timetable, first: [Departure], second: [Departure], now: T
   // gets the blame, and not a bus that has only moved by seconds.
   claim every other: Departure {
     if result is some(blamed) and is_contested(town, first, second, other) {
-      is_contested(town, first, second, blamed)
-        and not other.is_ahead_of(blamed.time, blamed.bus, blamed.call)
+      is_contested(town, first, second, blamed) and not other.is_ahead_of(blamed.time, blamed.id)
     }
   }
 
@@ -94,7 +91,7 @@ pub fn disputed(town: Timetable, first: [Departure], second: [Departure], now: T
   // Only the order differs. The later of two has just been pushed down by the sooner.
   for at, one in first {
     other = second[at]
-    if not one.is_same_call(other) {
+    if one.id != other.id {
       return if one.rank() <= other.rank() { one } else { other }
     }
   }

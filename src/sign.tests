@@ -1,9 +1,10 @@
 import ./helpers { village }
+import ./timetable { CallId }
 
 const now = 10 * minute + 45
 
 fn live(bus: Size, time: Int) -> Departure {
-  Departure { bus, call: 1, stop: 1, destination: 3, time, is_live: true }
+  Departure { id: CallId { bus, call: 1 }, stop: 1, destination: 3, time, is_live: true }
 }
 
 test "a live bus counts down, and any other has its scheduled time" {
@@ -53,7 +54,7 @@ test "a bus that has only moved by seconds isn't blamed for another's lost minut
 
 test "two buses that look alike and change places aren't blamed for a later line" {
   (one, other) = (live(0, 15 * minute), live(1, 15 * minute + 20))
-  late = Departure { ..live(0, 40 * minute), call: 6 }
+  late = Departure { ..live(0, 40 * minute), id: CallId { bus: 0, call: 6 } }
   after = [
     other,
     Departure { ..one, time: 15 * minute + 40 },

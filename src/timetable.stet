@@ -21,6 +21,9 @@ pub data Timetable { stops: List<Text>, duties: List<Duty> }
     every call in duty.calls { call.stop < stops.size and call.destination < stops.size }
   }
 
+// Names one call of one bus.
+pub data CallId { bus: Size, call: Size }
+
 pub fn Duty.starts_trip(self, call: Size) -> Bool {
   require call < @calls.size
 

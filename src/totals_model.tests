@@ -1,15 +1,14 @@
 // Works out a day's printed figures another way, and compares them with what the command prints.
 import ./board { Departure }
 import ./command/runner { Listed, figure, row }
-import ./day { Day }
+import ./day { Day, Pickups }
 import ./journey { Journey }
 import ./made_up_day
 import ./shadow { Shadow }
-import ./timetable { Timetable }
+import ./timetable { CallId, Timetable }
 
-type Pickups = Map<(Int, Int), Int>  // When each bus left each call at which someone could board.
-
-// Follows each bus second by second, without asking Journey.left, which the totals rely on.
+// When each bus left each call at which someone could board. It follows each bus second by second,
+// without asking Journey.left, which the totals rely on.
 fn pickups(town: Timetable, journeys: [Journey]) -> Pickups {
   var found = Pickups()
   for bus, driven in journeys {
@@ -19,7 +18,10 @@ fn pickups(town: Timetable, journeys: [Journey]) -> Pickups {
       if after.next == before.next { continue }
       call = town.duties[bus].calls[before.next]
       is_ending = call.stop == call.destination or before.turn?.last == before.next
-      if not is_ending and not before.skips.has(before.next) { found[(bus, before.next)] = now }
+      if not is_ending and not before.skips.has(before.next) {
+        found[CallId { bus, call: before.next }] = now
+      }
+
       before = after
     }
   }
@@ -29,14 +31,14 @@ fn pickups(town: Timetable, journeys: [Journey]) -> Pickups {
 
 // The calls that the day's log couldn't speak for. A made-up bus always makes its first pickup and
 // one on its last trip, so they're those after its last pickup, if it wasn't heard to be done.
-fn untold_calls(town: Timetable, day: Day, left: Pickups) -> Set<(Int, Int)> {
-  var found = Set<(Int, Int)>()
+fn untold_calls(town: Timetable, day: Day, left: Pickups) -> Set<CallId> {
+  var found = Set<CallId>()
   for bus, duty in town.duties {
     size = duty.calls.size
     if day.deliveries.any(one => one.report.bus == bus and one.report.next == size) { continue }
     for call in reverse 0..size {
-      if left.has((bus, call)) { break }
-      found.add((bus, call))
+      if left.has(CallId { bus, call }) { break }
+      found.add(CallId { bus, call })
     }
   }
 
@@ -46,33 +48,26 @@ fn untold_calls(town: Timetable, day: Day, left: Pickups) -> Set<(Int, Int)> {
 // One side's false promises, those that can't be judged, and the departures that were on its board
 // as they left.
 data Marks {
-  promises: List<(Int, Int)> = [],
-  unjudged: Set<(Int, Int)> = Set(),
-  announced: Set<(Int, Int)> = Set(),
+  promises: List<CallId> = [],
+  unjudged: Set<CallId> = Set(),
+  announced: Set<CallId> = Set(),
 }
 
-fn Marks.add(
-  edit self,
-  boards: [List<Departure>],
-  left: Pickups,
-  untold: Set<(Int, Int)>,
-  now: Int,
-) {
+fn Marks.add(edit self, boards: [List<Departure>], left: Pickups, untold: Set<CallId>, now: Int) {
   for shown in boards.flat_map(board => board) {
-    key: (Int, Int) = (shown.bus, shown.call)
-    came = left.get(key) is some(time) and now - 120 <= time <= now + 120
+    came = left.get(shown.id) is some(time) and now - 120 <= time <= now + 120
     if shown.is_live and shown.time - shown.time % 60 <= now and not came {
-      if untold.has(key) { @unjudged.add(key) } else { @promises.push(key) }
+      if untold.has(shown.id) { @unjudged.add(shown.id) } else { @promises.push(shown.id) }
     }
 
-    if left.get(key) is some(time) and (time - 1) / 15 * 15 == now { @announced.add(key) }
+    if left.get(shown.id) is some(time) and (time - 1) / 15 * 15 == now { @announced.add(shown.id) }
   }
 }
 
 fn reading(town: Timetable, board: [Departure]) -> List<(Text, Int, Int, Bool)> {
   board.map(
     shown => (
-      copy town.duties[shown.bus].route,
+      copy town.duties[shown.id.bus].route,
       Int(shown.destination),
       shown.time / 60,
       shown.is_live,
@@ -148,10 +143,10 @@ test "the printed figures agree with a second count of the day" {
     call = town.duties[bus].calls.find_where(call => call.time == scheduled)
       else panic("there's no such call")
     expect heading.starts_with("{town.stops[town.duties[bus].calls[call].stop]}, ")
-    match left.get((bus, call)) {
+    match left.get(CallId { bus, call }) {
       some(time) =>
         expect seconds_of_day(between(account, "It really left at ", ".")) == time - time % 60
-      none if untold.has((bus, call)) =>
+      none if untold.has(CallId { bus, call }) =>
         expect account.ends_with("It may or may not have picked up here.")
       none => expect account.ends_with("It never picked up here.")
     }
