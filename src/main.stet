@@ -110,7 +110,7 @@ fn list_differences(
   longest: Count?,
 ) {
   outcomes = find_outcomes(shadow.town, day)
-  var old_score = Score {}, new_score = Score {}
+  var old_score = Score.new(day), new_score = Score.new(day)
   shadow.play(day, (now, boards) => {
     if outcomes is some(all) {
       old_score.mark(boards.by_old, all, now)
@@ -124,7 +124,7 @@ fn list_differences(
     }
 
     add(printout.causes(shadow.histories))
-    if outcomes is not none { add("\n" + printout.scores(day, old_score, new_score)) }
+    if outcomes is not none { add("\n" + printout.scores(old_score, new_score)) }
     if lines_set_aside > 0 { add("\nLines set aside: {lines_set_aside}\n") }
   })
 }

@@ -2,7 +2,6 @@
 import unicode
 import ./board { Departure }
 import ./cause { Cause }
-import ./day { Day }
 import ./differences { Difference, Dispute, History, Snapshot }
 import ./outcomes { Outcomes }
 import ./score { Score }
@@ -144,8 +143,7 @@ pub fn causes(histories: [History]) -> Text {
 }
 
 // How each side did against what the buses really did.
-pub fn scores(day: Day, by_old: Score, by_new: Score) -> Text {
-  departures = day.pickups_while_open()
+pub fn scores(by_old: Score, by_new: Score) -> Text {
   var rows: List<List<Text>> = [
     ["Against what really happened", "Old board", "New board"],
     [
@@ -158,11 +156,7 @@ pub fn scores(day: Day, by_old: Score, by_new: Score) -> Text {
       length(by_old.falsely_due_seconds),
       length(by_new.falsely_due_seconds),
     ],
-    [
-      "buses that left while not on the board",
-      "{departures - by_old.shown_on_leaving}",
-      "{departures - by_new.shown_on_leaving}",
-    ],
+    ["buses that left while not on the board", "{by_old.missed()}", "{by_new.missed()}"],
   ]
 
   (old_unknown, new_unknown) = (by_old.due_unknown.size, by_new.due_unknown.size)
