@@ -25,26 +25,51 @@ pub spec fn Bus.must_keep(self, report: Report, now: Int) -> Bool {
       or (report.sent, report.next, report.warns()) > (held.sent, held.next, held.warns()))
 }
 
+// Whether this report told of a skip or a turn, and the bus has nothing to take its place. That
+// takes a report that was sent later or from further along, or one from the same second and place
+// that has a skip or a turn too.
+spec fn Bus.has_lost_warning(self, report: Report) -> Bool {
+  held = @newest?.report else return report.warns()
+  is_superseded = (held.sent, held.next) > (report.sent, report.next)
+  is_matched = (held.sent, held.next) == (report.sent, report.next) and held.warns()
+  report.warns() and not is_superseded and not is_matched
+}
+
 // This is the only way that a Bus changes.
 pub fn Bus.receive(edit self, report: Report, now: Time) -> Receipt {
+  // The report is kept, whole, exactly when it has to be. Nothing else changes.
   claim (result is :kept) == (old self).must_keep(report, now)
-
-  // An older report never replaces a newer one, and a newer one that could be true is always kept.
-  claim if old @newest is some(held) {
-    @newest is some(kept) and kept.report.sent >= held.report.sent
-  }
-
-  claim if report.sent <= now + 60 and report.is_possible(@duty) {
-    @newest is some(kept) and kept.report.sent >= report.sent
-  }
-
-  claim if result is :kept {
-    @newest == Delivery { arrives: now, report } and report.sent <= now + 60
-  } else {
-    @newest == old @newest
-  }
-
   claim @duty == old @duty
+    and @newest == if result is :kept { Delivery { arrives: now, report } } else { old @newest }
+
+  // The rest are a passenger's rules. They don't use `must_keep`, so they'd catch a slip in it.
+
+  // A report that's dated over a minute ahead is never kept.
+  claim if report.sent > now + 60 { result is not :kept }
+
+  // An older report never undoes a newer one. Nor does one from the same second bring the bus back
+  // to a stop that it had passed, or lose a skip or a turn.
+  claim if old @newest is some(held) {
+    @newest is some(kept)
+      and (kept.report.sent, kept.report.next) >= (held.report.sent, held.report.next)
+      and not @has_lost_warning(held.report)
+  }
+
+  // A report that could be true is only passed over for one that was sent at least as late, and
+  // never so that its skip or its turn is lost.
+  claim if report.sent <= now + 60 and report.is_possible(@duty) {
+    @newest is some(kept) and kept.report.sent >= report.sent and not @has_lost_warning(report)
+  }
+
+  // However late or early a bus says that it is, fresh word of where it is gets through, even if
+  // its clock is a minute fast. This doesn't use `is_possible` either.
+  claim if now <= report.sent <= now + 60
+      and (old @newest is not some(held) or held.report.sent < report.sent)
+      and report.next <= @duty.calls.size
+      and report.skips.is_empty()
+      and report.turn is none {
+    result is :kept
+  }
 
   // A report from a clock that's far ahead would shut out the true ones until its date came.
   heard = Delivery { arrives: now, report }

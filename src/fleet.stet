@@ -18,17 +18,9 @@ pub fn Fleet.new(timetable: Timetable) -> Fleet {
   Fleet { buses: timetable.duties.map(duty => Bus.new(duty)), stop_count: timetable.stops.size }
 }
 
-// Whether the bus's report is one that tells of a skip or a turn as recently as this one does, or
-// is later word that may have withdrawn it.
-spec fn heeds(bus: Bus, warning: Report) -> Bool {
-  bus.newest?.report is some(held)
-    and (held.sent, held.next) >= (warning.sent, warning.next)
-    and (held.warns() or (held.sent, held.next) != (warning.sent, warning.next))
-}
-
+// Hands the report to its bus. The passenger's rules for which reports are kept are on Bus.receive.
 pub fn Fleet.receive(edit self, report: Report, now: Time) -> Receipt {
   claim @buses.size == (old @buses).size and @stop_count == old @stop_count
-  claim every at, bus in @buses { at == report.bus or bus == (old @buses)[at] }
 
   // The report is kept, whole, exactly when it has to be. Nothing else changes.
   claim (result is :kept)
@@ -41,56 +33,6 @@ pub fn Fleet.receive(edit self, report: Report, now: Time) -> Receipt {
         } else {
           bus.newest
         }
-  }
-
-  // A report that's dated over a minute ahead changes nothing that the boards are drawn from.
-  claim if report.sent > now + 60 { @buses == old @buses }
-
-  // No bus's report is ever replaced by an older one.
-  claim every at, bus in old @buses {
-    if bus.newest is some(held) {
-      @buses[at].newest is some(kept) and kept.report.sent >= held.report.sent
-    }
-  }
-
-  // A report that could be true is only passed over for one that's at least as new.
-  claim if @buses.get(report.bus) is some(bus)
-      and report.sent <= now + 60
-      and report.is_possible(bus.duty) {
-    bus.newest is some(kept) and kept.report.sent >= report.sent
-  }
-
-  // However late or early a bus says that it is, fresh word of where it is gets through, even if
-  // its clock is a minute fast.
-  claim if (old @buses).get(report.bus) is some(bus)
-      and now <= report.sent <= now + 60
-      and (bus.newest is not some(held) or held.report.sent < report.sent)
-      and report.next <= bus.duty.calls.size
-      and report.skips.is_empty()
-      and report.turn is none {
-    @buses[report.bus].newest == Delivery { arrives: now, report }
-  }
-
-  // Within one second, a report never brings a bus back to a stop that it had passed.
-  claim every at, bus in old @buses {
-    if bus.newest is some(held)
-        and @buses[at].newest is some(kept)
-        and kept.report.sent == held.report.sent {
-      kept.report.next >= held.report.next
-    }
-  }
-
-  // Whichever arrives first, word of a skip or a turn is never lost to a report with neither,
-  // unless that was sent later or from further along.
-  claim if @buses.get(report.bus) is some(bus)
-      and report.sent <= now + 60
-      and report.is_possible(bus.duty)
-      and report.warns() {
-    heeds(bus, report)
-  }
-
-  claim every at, bus in old @buses {
-    if bus.newest?.report is some(held) and held.warns() { heeds(@buses[at], held) }
   }
 
   if report.bus >= @buses.size { return :impossible }
