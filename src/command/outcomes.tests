@@ -1,6 +1,7 @@
 // What the printout says really happened, and how it scores each board by that.
 import ./runner { replay }
 
+// README.md shows this log and its printout.
 test "a log with pickups is judged against them" {
   log = """
     # Bus 101 is ten minutes late into Hospital.
